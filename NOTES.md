@@ -1,0 +1,23 @@
+# Notes
+
+## Open questions about the spec
+SPEC.md gives no equations, units or limits, so these were decided here. README.md has the details.
+
+- **Is the routing coefficient a pool's outflow for each metre of depth?** It's taken that way, in
+  m³/s per metre. A pool's length sets how long a wave takes to cross it, at one speed for the whole
+  canal. This model is linear, so closing the headgate has the same lags as opening it by as much,
+  and the flow before the change plays no part. A real check is a weir or a gate, and isn't linear.
+- **When has a change arrived?** It comes gradually, so this takes the first second at which the
+  flow at the turnout has changed by a threshold, which is 10 L/s unless the operator sets it. A
+  smaller change never arrives. A share of the change, such as a half, would give every change about
+  the same lag in this model.
+- **Do turnouts take any of the change?** Here they keep their deliveries, and all of it passes on.
+- **What are the declared limits?** They're in README.md, and are meant to be beyond any real canal.
+
+## Rules that must always hold
+1. The fast stepper's table is the reference stepper's, entry for entry.
+2. A change never reaches a turnout before it reaches one upstream.
+3. No flows or storages within the declared limits overflow the arithmetic.
+4. If I don't move the headgate, nothing arrives at any turnout.
+5. I'm never told that water arrives before a wave could have travelled that far.
+6. A bigger change never arrives later than a smaller one.
