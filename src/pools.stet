@@ -54,3 +54,26 @@ pub fn outflow_at(level: Level) -> Flow { level >> fraction_bits }
 
 // A flow's history is a list of these: it's zero at first, and from each step on it's that flow.
 pub data Rise { step: Step, flow: Flow }
+
+// What the headgate does, in L/s. It's negative when the gate closes.
+pub type FlowChange = Int where -max_flow <= it <= max_flow
+
+// The smallest change in flow that counts as an arrival, in L/s.
+pub type Threshold = Int where 1 <= it <= max_flow
+
+// What to watch for at each check, and for how long.
+pub data Watch { threshold: Threshold, horizon: Step }
+
+// The step at which a change arrives, or none if it hasn't by the horizon.
+pub type Lag = Step?
+
+// The model is linear, so a fall in flow is the mirror image of a rise, and has the same lags.
+pub fn headgate_flows(change: FlowChange) -> List<Rise> { [Rise { step: 0, flow: change.abs() }] }
+
+pub fn arrival(flows: [Rise], threshold: Threshold) -> Lag {
+  for rise in flows {
+    if rise.flow >= threshold { return rise.step }
+  }
+
+  none
+}

@@ -1,5 +1,18 @@
 // The reference stepper, which advances one step at a time. It defines what every lag should be.
-import ./pools { Flow, Level, Pool, Rise, Step, outflow_at, starting_level }
+import ./pools { Flow, FlowChange, Lag, Level, Pool, Rise, Step, Watch }
+import ./pools { arrival, headgate_flows, outflow_at, starting_level }
+
+// Returns the lag at the downstream end of each pool. No pool affects those above it, so each can
+// be run to the horizon before the next.
+pub fn lags(chain: [Pool], change: FlowChange, watch: Watch) -> List<Lag> {
+  var found = List<Lag>(), flows = headgate_flows(change)
+  for pool in chain {
+    flows = route(pool, flows, watch.horizon)
+    found.push(arrival(flows, watch.threshold))
+  }
+
+  found
+}
 
 // Given the flow into a pool, returns the flow over its check, as far as the horizon.
 pub fn route(pool: Pool, inflows: [Rise], horizon: Step) -> List<Rise> {
