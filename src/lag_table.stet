@@ -1,0 +1,38 @@
+// Builds the lag table, and lays it out for people to read.
+import unicode
+import ./canal { Canal }
+import ./pools { FlowChange, Lag, Pool, Step, Watch, steps_per_hour }
+import ./reference
+
+// One flow change's lags, with an entry for each pool.
+pub data Column { change: FlowChange, lags: List<Lag> }
+
+pub fn build(chain: [Pool], changes: [FlowChange], watch: Watch) -> List<Column> {
+  changes.map(change => Column { change, lags: reference.lags(chain, change, watch) })
+}
+
+// Has a row for each turnout.
+pub fn render(canal: Canal, columns: [Column], watch: Watch) -> Text {
+  var rows: List<List<Text>> = [["turnout"] + columns.map(column => heading(column.change))]
+  for turnout in canal.turnouts {
+    rows.push([turnout.name] + columns.map(column => entry(column, turnout.pool, watch)))
+  }
+
+  var alignments = List.filled(columns.size + 1, unicode.Align.right)
+  alignments[0] = :left
+  unicode.format_table(rows, alignments)
+}
+
+fn heading(change: FlowChange) -> Text {
+  if change > 0 { "+{change} L/s" } else { "{change} L/s" }
+}
+
+// A change that will arrive after the horizon mustn't look like one that never will.
+fn entry(column: Column, pool: Size, watch: Watch) -> Text {
+  if column.lags[pool] is some(step) { return clock(step) }
+  if column.change.abs() < watch.threshold { "none" } else { ">{clock(watch.horizon)}" }
+}
+
+fn clock(step: Step) -> Text {
+  "{step / steps_per_hour}:{(step / 60 % 60).zero_pad(2)}:{(step % 60).zero_pad(2)}"
+}
