@@ -1,14 +1,27 @@
 // Builds the lag table, and lays it out for people to read.
+import parallel
 import unicode
 import ./canal { Canal }
+import ./fast
 import ./pools { FlowChange, Lag, Pool, Step, Watch, steps_per_hour }
 import ./reference
+
+pub type Stepper = fast | reference
 
 // One flow change's lags, with an entry for each pool.
 pub data Column { change: FlowChange, lags: List<Lag> }
 
-pub fn build(chain: [Pool], changes: [FlowChange], watch: Watch) -> List<Column> {
-  changes.map(change => Column { change, lags: reference.lags(chain, change, watch) })
+pub fn build(stepper: Stepper, chain: [Pool], changes: [FlowChange], watch: Watch) -> List<Column> {
+  parallel.map(changes, change => build_column(stepper, chain, change, watch))
+}
+
+fn build_column(stepper: Stepper, chain: [Pool], change: FlowChange, watch: Watch) -> Column {
+  lags = match stepper {
+    :fast => fast.lags(chain, change, watch)
+    :reference => reference.lags(chain, change, watch)
+  }
+
+  Column { change, lags }
 }
 
 // Has a row for each turnout.

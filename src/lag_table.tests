@@ -14,7 +14,7 @@ test "there's a row for each turnout, and a column for each change" {
   }
 
   watch = Watch { threshold: 10, horizon: 600 }
-  expect render(canal, build(canal.chain, [-10, 0, 9, 10], watch), watch) == """
+  expect render(canal, build(each(Stepper.all), canal.chain, [-10, 0, 9, 10], watch), watch) == """
     turnout   -10 L/s  0 L/s  +9 L/s   +10 L/s
     Peña      0:03:00   none    none   0:03:00
     Tail     >0:10:00   none    none  >0:10:00
@@ -29,6 +29,6 @@ test "a turnout's name can't break the table or reach the terminal" {
   }
 
   watch = Watch { threshold: 1, horizon: 9 }
-  expect render(canal, build(canal.chain, [1], watch), watch).lines()[1]
+  expect render(canal, build(:fast, canal.chain, [1], watch), watch).lines()[1]
     == "a\u{fffd}\u{fffd}b     0:00:01"
 }

@@ -11,19 +11,20 @@ type Command =
   | table(canal: cli.FileOrDash, TableOptions)  // print the lags for a canal's CSV file
 
 data TableOptions {
-  from: FlowChange = 100,       // the first flow change in L/s, negative for a cut
-  to: FlowChange = 500,         // the most that the last can be
-  spacing: Spacing = 100,       // the difference between one and the next
-  threshold: Threshold = 10,    // the change in L/s that counts as an arrival
-  wave_speed: WaveSpeed = 1.5,  // how fast a change crosses a pool, in m/s
-  hours: Hours = 720,           // how long to follow each change
+  from: FlowChange = 100,              // the first flow change in L/s, negative for a cut
+  to: FlowChange = 500,                // the most that the last can be
+  spacing: Spacing = 100,              // the difference between one and the next
+  threshold: Threshold = 10,           // the change in L/s that counts as an arrival
+  wave_speed: WaveSpeed = 1.5,         // how fast a change crosses a pool, in m/s
+  hours: Hours = 720,                  // how long to follow each change
+  stepper: lag_table.Stepper = :fast,  // both give the same table
 } where from <= to, "--from is above --to"
 
 type Spacing = Int where 1 <= it <= 2 * max_flow
 type Hours = Int where 1 <= it <= max_hours
 
 Command is cli.Cli
-TableOptions is cli.Cli { spacing as "--by" }
+TableOptions is cli.Cli { spacing as "--by", stepper as "--stepper" }
 
 fn TableOptions.changes(self) -> List<FlowChange> {
   var changes = List<FlowChange>()
@@ -36,7 +37,7 @@ fn print_table(file: Path?, options: TableOptions) -> u8 {
   text = bytes.utf8() else return report(1, "the canal's file isn't UTF-8")
   waterway = canal.parse(text, options.wave_speed) catch e { return report(1, "{e}") }
   watch = Watch { threshold: options.threshold, horizon: options.hours * steps_per_hour }
-  columns = lag_table.build(waterway.chain, options.changes(), watch)
+  columns = lag_table.build(options.stepper, waterway.chain, options.changes(), watch)
   print(lag_table.render(waterway, columns, watch))
 }
 

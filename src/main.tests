@@ -19,6 +19,7 @@ test "prints the table for a file, or for standard input" with scenarios {
     """
   with_tool(() => {
     expect run_command("table canal.csv {options}") == CommandResult { stdout }
+    expect run_command("table canal.csv {options} --stepper reference") == CommandResult { stdout }
     expect run_command("table - {options}", input: two_pools) == CommandResult { stdout }
   })
 }

@@ -11,8 +11,10 @@ Sand Hollow    2:26:35   none   2:26:35   2:20:35
 Baker Ditch    3:12:52   none   3:12:52   3:04:48
 Tail End       4:14:52   none   4:14:52   4:04:02
 END
-"$PROGRAM" table "$sample" --from -200 --to 400 --by 200 > out
-diff expected out
+for stepper in fast reference; do
+  "$PROGRAM" table "$sample" --from -200 --to 400 --by 200 --stepper "$stepper" > out
+  diff expected out
+done
 
 # A table that couldn't be written mustn't look like a success.
 code=0
