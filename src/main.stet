@@ -2,6 +2,7 @@
 import cli
 import io
 import system
+import ./bench
 import ./canal
 import ./lag_table
 import ./pools { FlowChange, Threshold, Watch, WaveSpeed, max_flow, max_hours, steps_per_hour }
@@ -9,6 +10,7 @@ import ./pools { FlowChange, Threshold, Watch, WaveSpeed, max_flow, max_hours, s
 // Works out when a change at a canal's headgate reaches each turnout.
 type Command =
   | table(canal: cli.FileOrDash, TableOptions)  // print the lags for a canal's CSV file
+  | bench(BenchOptions)                         // time the two steppers on long canals
 
 data TableOptions {
   from: FlowChange = 100,              // the first flow change in L/s, negative for a cut
@@ -20,11 +22,17 @@ data TableOptions {
   stepper: lag_table.Stepper = :fast,  // both give the same table
 } where from <= to, "--from is above --to"
 
+data BenchOptions {
+  sizes: List<bench.PoolCount> = [30, 100, 300],  // a canal's size, or else 30, 100 and 300
+  change: bench.Change = 500,                     // the flow change in L/s
+}
+
 type Spacing = Int where 1 <= it <= 2 * max_flow
 type Hours = Int where 1 <= it <= max_hours
 
 Command is cli.Cli
 TableOptions is cli.Cli { spacing as "--by", stepper as "--stepper" }
+BenchOptions is cli.Cli { sizes as "--pools" }
 
 fn TableOptions.changes(self) -> List<FlowChange> {
   var changes = List<FlowChange>()
@@ -41,6 +49,10 @@ fn print_table(file: Path?, options: TableOptions) -> u8 {
   print(lag_table.render(waterway, columns, watch))
 }
 
+fn print_timings(options: BenchOptions) -> u8 {
+  print(options.sizes.map(size => bench.report(size, options.change)).join("\n"))
+}
+
 fn print(text: Str) -> u8 {
   io.with_stdout(add => add(text)) catch e { return report(3, "the output is incomplete: {e}") }
   0
@@ -55,5 +67,6 @@ fn main() -> u8 {
   command = cli.read<Command>("canal-lag") catch e { return cli.report(e) }
   match command {
     :table(file, options) => print_table(file.path(), options)
+    :bench(options) => print_timings(options)
   }
 }
