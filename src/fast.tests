@@ -1,5 +1,4 @@
-import ./pools { Threshold, max_flow, max_hours, steps_per_hour }
-import ./reference
+import ./pools { Threshold, max_hours, steps_per_hour }
 import ./samples { QuickCanal, SmallChange, SmallThreshold }
 
 test "every rise out of every pool is the reference's" (

@@ -55,6 +55,13 @@ pub fn outflow_at(level: Level) -> Flow { level >> fraction_bits }
 // A flow's history is a list of these: it's zero at first, and from each step on it's that flow.
 pub data Rise { step: Step, flow: Flow }
 
+// After one move of the headgate, each rise comes later than the one before, and is no lower.
+pub spec fn is_rising(flows: [Rise]) -> Bool {
+  every i in 1..flows.size {
+    flows[i - 1].step < flows[i].step and flows[i - 1].flow <= flows[i].flow
+  }
+}
+
 // What the headgate does, in L/s. It's negative when the gate closes.
 pub type FlowChange = Int where -max_flow <= it <= max_flow
 
