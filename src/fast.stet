@@ -7,6 +7,8 @@ import ./pools { Flow, FlowChange, Lag, Level, Pool, Rise, Step, Watch }
 import ./pools { arrival, headgate_flows, max_flow, one, outflow_at, starting_level, is_rising }
 import ./reference
 
+must not panic
+
 pub fn lags(chain: [Pool], change: FlowChange, watch: Watch) -> List<Lag> {
   claim same as reference.lags
 

@@ -8,6 +8,9 @@
 // Flows and depths count from the steady state before the headgate moved. Time goes in steps of one
 // second.
 
+// No sum, product or conversion here or in the steppers may overflow, and that has to be proved.
+must not panic
+
 pub const max_flow = 1_000_000
 pub const max_hours = 365 * 24
 pub const steps_per_hour = 3600

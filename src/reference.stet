@@ -2,6 +2,8 @@
 import ./pools { Flow, FlowChange, Lag, Level, Pool, Rise, Step, Watch }
 import ./pools { arrival, headgate_flows, outflow_at, starting_level }
 
+must not panic
+
 // Returns the lag at the downstream end of each pool. No pool affects those above it, so each can
 // be run to the horizon before the next.
 pub fn lags(chain: [Pool], change: FlowChange, watch: Watch) -> List<Lag> {
