@@ -26,7 +26,6 @@ pub fn lags(chain: [Pool], change: FlowChange, watch: Watch) -> List<Lag> {
 fn route(pool: Pool, inflows: [Rise], horizon: Step) -> List<Rise> {
   proved require is_rising(inflows)
   claim same as reference.route
-  claim is_rising(result)
 
   var outflows = List<Rise>(), step: Step = 0
   var inflow: Flow = 0, level: Level = starting_level
@@ -34,7 +33,7 @@ fn route(pool: Pool, inflows: [Rise], horizon: Step) -> List<Rise> {
     invariant step == if next == 0 { 0 } else { entry_step(pool, inflows, next - 1, horizon) }
     invariant inflow
       == if next == 0 or inflows.size == 0 { 0 } else { inflows[min(next, inflows.size) - 1].flow }
-    invariant outflow_at(level) <= inflow and has_risen_to(outflows, step, level)
+    invariant outflow_at(level) <= inflow
     invariant level == reference.route.after(step).level
     invariant outflows == reference.route.after(step).outflows
     invariant if step < horizon { reference.route.after(step).next == max(next - 1, 0) }
@@ -44,7 +43,7 @@ fn route(pool: Pool, inflows: [Rise], horizon: Step) -> List<Rise> {
     steady_until = entry_step(pool, inflows, next, horizon)
     while step < steady_until {
       invariant start <= step <= steady_until
-      invariant outflow_at(level) <= inflow and has_risen_to(outflows, step, level)
+      invariant outflow_at(level) <= inflow
       invariant level == reference.route.after(step).level
       invariant outflows == reference.route.after(step).outflows
       invariant if step > start {
@@ -88,13 +87,6 @@ inline fn entry_step(pool: Pool, inflows: [Rise], index: Size, horizon: Step) ->
   if index < inflows.size { min(inflows[index].step + pool.travel_steps, horizon) } else { horizon }
 }
 
-spec fn has_risen_to(flows: [Rise], step: Int, level: Level) -> Bool {
-  is_rising(flows)
-    and if flows.size > 0 {
-      flows[flows.size - 1].step <= step and flows[flows.size - 1].flow <= outflow_at(level)
-    }
-}
-
 // A large change moves the outflow at every step, and needn't pay for a division each time.
 inline fn steps_to_fill(room: Int, gain: Int) -> Int {
   proved require 1 <= room <= one and 1 <= gain <= max_flow * one
@@ -120,7 +112,7 @@ proof fn quiet_steps_add_up(
   level: Level,
   gain: Int,
 ) {
-  require count >= 1, from + count <= horizon
+  require is_rising(inflows), count >= 1, from + count <= horizon
   require reference.route.given(pool, inflows, horizon).after(from).level == level
   require every i in from + 1..from + count + 1 {
     reference.route.given(pool, inflows, horizon).after(i).inflow == inflow

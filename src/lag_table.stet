@@ -3,7 +3,9 @@ import parallel
 import unicode
 import ./canal { Canal }
 import ./fast
-import ./pools { FlowChange, Lag, Pool, Step, Watch, steps_per_hour }
+import ./pools {
+  FlowChange, Lag, Pool, Step, Watch, allows_for_travel, is_in_order, steps_per_hour,
+}
 import ./reference
 
 pub type Stepper = fast | reference
@@ -12,6 +14,20 @@ pub type Stepper = fast | reference
 pub data Column { change: FlowChange, lags: List<Lag> }
 
 pub fn build(stepper: Stepper, chain: [Pool], changes: [FlowChange], watch: Watch) -> List<Column> {
+  // Whichever stepper builds it, it's the reference's table.
+  claim result.size == changes.size
+  claim every i, column in result {
+    column.change == changes[i] and column.lags == reference.lags(chain, changes[i], watch)
+  }
+
+  claim every column in result { column.lags.size == chain.size and is_in_order(column.lags) }
+  claim every column in result { allows_for_travel(column.lags, chain) }
+  claim every column in result {
+    if column.change == 0 {
+      every lag in column.lags { lag is none }
+    }
+  }
+
   parallel.map(changes, change => build_column(stepper, chain, change, watch))
 }
 

@@ -77,10 +77,37 @@ pub data Watch { threshold: Threshold, horizon: Step }
 // The step at which a change arrives, or none if it hasn't by the horizon.
 pub type Lag = Step?
 
+// A change that has reached a check got to every check above it first.
+pub spec fn is_in_order(lags: [Lag]) -> Bool {
+  every below in 0..lags.size {
+    every above in 0..below {
+      if lags[below] is some(later) { lags[above] is some(sooner) and sooner < later }
+    }
+  }
+}
+
+// No change arrives before a wave could have crossed every pool on its way.
+pub spec fn allows_for_travel(lags: [Lag], chain: [Pool]) -> Bool {
+  lags.size <= chain.size and every i in 0..lags.size {
+    if lags[i] is some(step) { step > chain[..i + 1].sum(pool => pool.travel_steps) }
+  }
+}
+
 // The model is linear, so a fall in flow is the mirror image of a rise, and has the same lags.
 pub fn headgate_flows(change: FlowChange) -> List<Rise> { [Rise { step: 0, flow: change.abs() }] }
 
 pub fn arrival(flows: [Rise], threshold: Threshold) -> Lag {
+  claim (result is none) == flows.all(rise => rise.flow < threshold)
+  claim if result is some(step) {
+    any rise in flows { rise.step == step and rise.flow >= threshold }
+  }
+
+  claim if is_rising(flows) and result is some(step) {
+    every rise in flows {
+      if rise.step < step { rise.flow < threshold }
+    }
+  }
+
   for rise in flows {
     if rise.flow >= threshold { return rise.step }
   }

@@ -1,14 +1,37 @@
 // The reference stepper, which advances one step at a time. It defines what every lag should be.
 import ./pools { Flow, FlowChange, Lag, Level, Pool, Rise, Step, Watch }
-import ./pools { arrival, headgate_flows, outflow_at, starting_level }
+import ./pools {
+  allows_for_travel, arrival, is_in_order, is_rising, headgate_flows, outflow_at, starting_level,
+}
 
 must not panic
 
 // Returns the lag at the downstream end of each pool. No pool affects those above it, so each can
 // be run to the horizon before the next.
 pub fn lags(chain: [Pool], change: FlowChange, watch: Watch) -> List<Lag> {
+  claim result.size == chain.size
+  claim is_in_order(result)
+  claim allows_for_travel(result, chain)
+  claim if change.abs() < watch.threshold {
+    every lag in result { lag is none }
+  }
+
   var found = List<Lag>(), flows = headgate_flows(change)
-  for pool in chain {
+  for at, pool in chain {
+    invariant found.size == at and is_rising(flows)
+    invariant is_in_order(found) and allows_for_travel(found, chain)
+    invariant every rise in flows { rise.flow <= change.abs() }
+    invariant every rise in flows { rise.step >= chain[..at].sum(above => above.travel_steps) }
+    invariant every rise in flows {
+      every lag in found {
+        if rise.flow >= watch.threshold { lag is some(step) and step <= rise.step }
+      }
+    }
+
+    invariant if change.abs() < watch.threshold {
+      every lag in found { lag is none }
+    }
+
     flows = route(pool, flows, watch.horizon)
     found.push(arrival(flows, watch.threshold))
   }
@@ -18,9 +41,18 @@ pub fn lags(chain: [Pool], change: FlowChange, watch: Watch) -> List<Lag> {
 
 // Given the flow into a pool, returns the flow over its check, as far as the horizon.
 pub fn route(pool: Pool, inflows: [Rise], horizon: Step) -> List<Rise> {
+  proved require is_rising(inflows)
+  claim is_rising(result)
+  claim every rise in result { has_cause(rise, inflows, pool) }
+
   var outflows = List<Rise>(), next: Size = 0
   var inflow: Flow = 0, level: Level = starting_level
   for step in 0..horizon {
+    invariant next <= inflows.size and inflow == if next == 0 { 0 } else { inflows[next - 1].flow }
+    invariant if next > 0 { inflows[next - 1].step + pool.travel_steps < step }
+    invariant outflow_at(level) <= inflow and has_risen_to(outflows, step, level)
+    invariant every rise in outflows { has_cause(rise, inflows, pool) }
+
     if next < inflows.size and inflows[next].step + pool.travel_steps <= step {
       inflow = inflows[next].flow
       next += 1
@@ -34,4 +66,18 @@ pub fn route(pool: Pool, inflows: [Rise], horizon: Step) -> List<Rise> {
   }
 
   outflows
+}
+
+// At least as much had been flowing in, for long enough to cross the pool.
+spec fn has_cause(outflow: Rise, inflows: [Rise], pool: Pool) -> Bool {
+  any inflow in inflows {
+    inflow.flow >= outflow.flow and inflow.step + pool.travel_steps < outflow.step
+  }
+}
+
+spec fn has_risen_to(flows: [Rise], step: Int, level: Level) -> Bool {
+  is_rising(flows)
+    and if flows.size > 0 {
+      flows[flows.size - 1].step <= step and flows[flows.size - 1].flow <= outflow_at(level)
+    }
 }
