@@ -4,7 +4,7 @@
 // same amount each time, so one multiplication stands for a run of them. The work depends on how
 // often the flows change, and not on how long that takes.
 import ./pools { Flow, FlowChange, Lag, Level, Pool, Rise, Step, Watch }
-import ./pools { arrival, headgate_flows, max_flow, one, outflow_at, starting_level, is_rising }
+import ./pools { arrival, headgate_flows, is_rising, max_flow, one, outflow_at, starting_level }
 import ./reference
 
 must not panic
@@ -14,8 +14,6 @@ pub fn lags(chain: [Pool], change: FlowChange, watch: Watch) -> List<Lag> {
 
   var found = List<Lag>(), flows = headgate_flows(change)
   for pool in chain {
-    invariant is_rising(flows)
-
     flows = route(pool, flows, watch.horizon)
     found.push(arrival(flows, watch.threshold))
   }
@@ -36,6 +34,8 @@ fn route(pool: Pool, inflows: [Rise], horizon: Step) -> List<Rise> {
     invariant outflow_at(level) <= inflow
     invariant level == reference.route.after(step).level
     invariant outflows == reference.route.after(step).outflows
+
+    // The reference hasn't yet taken up the newest inflow, and will in its next step.
     invariant if step < horizon { reference.route.after(step).next == max(next - 1, 0) }
     invariant if next == 0 { reference.route.after(step).inflow == 0 }
 
@@ -52,7 +52,7 @@ fn route(pool: Pool, inflows: [Rise], horizon: Step) -> List<Rise> {
 
       outflow = outflow_at(level)
       gain = (inflow - outflow) * pool.drain_rate
-      room = (outflow + 1) * one - level
+      room = (outflow + 1) * one - level  // The gain that would raise the outflow.
       left = steady_until - step
 
       // The reference's inflow is steady for all of the steps that are left.

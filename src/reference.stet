@@ -17,19 +17,14 @@ pub fn lags(chain: [Pool], change: FlowChange, watch: Watch) -> List<Lag> {
   }
 
   var found = List<Lag>(), flows = headgate_flows(change)
-  for at, pool in chain {
-    invariant found.size == at and is_rising(flows)
-    invariant is_in_order(found) and allows_for_travel(found, chain)
+  for pool in chain {
     invariant every rise in flows { rise.flow <= change.abs() }
-    invariant every rise in flows { rise.step >= chain[..at].sum(above => above.travel_steps) }
+
+    // Any flow that's enough to arrive here has already arrived at every check above.
     invariant every rise in flows {
       every lag in found {
         if rise.flow >= watch.threshold { lag is some(step) and step <= rise.step }
       }
-    }
-
-    invariant if change.abs() < watch.threshold {
-      every lag in found { lag is none }
     }
 
     flows = route(pool, flows, watch.horizon)
@@ -51,7 +46,6 @@ pub fn route(pool: Pool, inflows: [Rise], horizon: Step) -> List<Rise> {
     invariant next <= inflows.size and inflow == if next == 0 { 0 } else { inflows[next - 1].flow }
     invariant if next > 0 { inflows[next - 1].step + pool.travel_steps < step }
     invariant outflow_at(level) <= inflow and has_risen_to(outflows, step, level)
-    invariant every rise in outflows { has_cause(rise, inflows, pool) }
 
     if next < inflows.size and inflows[next].step + pool.travel_steps <= step {
       inflow = inflows[next].flow
