@@ -21,3 +21,12 @@ SPEC.md gives no equations, units or limits, so these were decided here. README.
 4. If I don't move the headgate, nothing arrives at any turnout.
 5. I'm never told that water arrives before a wave could have travelled that far.
 6. A bigger change never arrives later than a smaller one.
+
+## Other rules that a user would notice
+- The columns start at `--from`, and the last is `--to` only if `--by` lands on it.
+- A canal with no turnout is refused. Two turnouts may have the same name.
+- The file's columns may be in any order. Other columns, and spaces around a cell, are ignored.
+- A number with more decimal places than its limit allows is refused, and not rounded.
+- Every pool adds at least a second, however small it is.
+- A change that arrives in the last second of `--hours` is listed with its lag.
+- The bench's threshold is 10 L/s, so it refuses a smaller `--change`.
