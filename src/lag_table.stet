@@ -3,51 +3,90 @@ import parallel
 import unicode
 import ./canal { Canal }
 import ./fast
-import ./pools {
-  FlowChange, Lag, Pool, Step, Watch, allows_for_travel, is_in_order, steps_per_hour,
-}
+import ./pools { Flow, FlowChange, Lag, PackedLag, Pool, Step, Watch }
+import ./pools { allows_for_travel, is_in_order, no_arrival, pack, steps_per_hour, unpack }
 import ./reference
 
 pub type Stepper = fast | reference
 
-// One flow change's lags, with an entry for each pool.
-pub data Column { change: FlowChange, lags: List<Lag> }
-
-pub fn build(stepper: Stepper, chain: [Pool], changes: [FlowChange], watch: Watch) -> List<Column> {
-  // Whichever stepper builds it, it's the reference's table.
-  claim result.size == changes.size
-  claim every i, column in result {
-    column.change == changes[i] and column.lags == reference.lags(chain, changes[i], watch)
-  }
-
-  claim every column in result { column.lags.size == chain.size and is_in_order(column.lags) }
-  claim every column in result { allows_for_travel(column.lags, chain) }
-  claim every column in result {
-    if column.change == 0 {
-      every lag in column.lags { lag is none }
-    }
-  }
-
-  parallel.map(changes, change => build_column(stepper, chain, change, watch))
+// Has a column for each change, with an entry for each pool. A cut shares its lags with a rise of
+// the same size, and so do all of the changes that are too small to arrive.
+pub type Table {
+  pub readonly changes: List<FlowChange>,
+  pub readonly watch: Watch,
+  pool_count: Size,
+  sizes: List<Flow>,      // Those that can arrive, largest first.
+  lags: List<PackedLag>,  // Each size's in turn, and then those of a change that's too small.
 }
 
-fn build_column(stepper: Stepper, chain: [Pool], change: FlowChange, watch: Watch) -> Column {
-  lags = match stepper {
-    :fast => fast.lags(chain, change, watch)
-    :reference => reference.lags(chain, change, watch)
+pub fn build(
+  stepper: Stepper,
+  chain: [Pool],
+  take changes: List<FlowChange>,
+  watch: Watch,
+) -> Table {
+  // Whichever stepper builds it, it's the reference's table.
+  tested claim result.changes == changes
+  tested claim every change in changes {
+    result.column(change) == reference.lags(chain, change, watch)
   }
 
-  Column { change, lags }
+  tested claim every change in changes {
+    result.column(change).size == chain.size and is_in_order(result.column(change))
+  }
+
+  tested claim every change in changes { allows_for_travel(result.column(change), chain) }
+  tested claim every lag in result.column(0) { lag is none }
+
+  sizes = sizes_that_arrive(changes, watch)
+  var lags = List.filled((sizes.size + 1) * chain.size, no_arrival)
+  parallel.each_index(sizes.size, i => {
+    edit column = lags.chunk(i, chain.size)
+    route_one(stepper, chain, sizes[i], watch, edit column)
+  })
+
+  Table { changes, watch, pool_count: chain.size, sizes, lags }
+}
+
+// The largest take the longest, so the cores finish closer together if those go first.
+fn sizes_that_arrive(changes: [FlowChange], watch: Watch) -> List<Flow> {
+  var sizes = List<Flow>()
+  for change in changes {
+    if change.abs() >= watch.threshold { sizes.push(change.abs()) }
+  }
+
+  sizes.sort_by_int(size => -size)
+  sizes.dedup()
+  sizes
+}
+
+fn route_one(stepper: Stepper, chain: [Pool], size: Flow, watch: Watch, edit column: [PackedLag]) {
+  lags = match stepper {
+    :fast => fast.lags(chain, size, watch)
+    :reference => reference.lags(chain, size, watch)
+  }
+
+  for pool, lag in lags { column[pool] = pack(lag) }
+}
+
+// The lags of one of the table's changes.
+pub fn Table.packed_column(self, change: FlowChange) -> [PackedLag] {
+  start = @sizes.partition_point(size => size > change.abs()) * @pool_count
+  @lags[start..start + @pool_count]
+}
+
+pub fn Table.column(self, change: FlowChange) -> List<Lag> {
+  @packed_column(change).map(lag => unpack(lag))
 }
 
 // Has a row for each turnout.
-pub fn render(canal: Canal, columns: [Column], watch: Watch) -> Text {
-  var rows: List<List<Text>> = [["turnout"] + columns.map(column => heading(column.change))]
+pub fn render(canal: Canal, table: Table) -> Text {
+  var rows: List<List<Text>> = [["turnout"] + table.changes.map(change => heading(change))]
   for turnout in canal.turnouts {
-    rows.push([turnout.name] + columns.map(column => entry(column, turnout.pool, watch)))
+    rows.push([turnout.name] + table.changes.map(change => entry(table, change, turnout.pool)))
   }
 
-  var alignments = List.filled(columns.size + 1, unicode.Align.right)
+  var alignments = List.filled(table.changes.size + 1, unicode.Align.right)
   alignments[0] = :left
   unicode.format_table(rows, alignments)
 }
@@ -57,9 +96,9 @@ fn heading(change: FlowChange) -> Text {
 }
 
 // A change that will arrive after the horizon mustn't look like one that never will.
-fn entry(column: Column, pool: Size, watch: Watch) -> Text {
-  if column.lags[pool] is some(step) { return clock(step) }
-  if column.change.abs() < watch.threshold { "none" } else { ">{clock(watch.horizon)}" }
+fn entry(table: Table, change: FlowChange, pool: Size) -> Text {
+  if unpack(table.packed_column(change)[pool]) is some(step) { return clock(step) }
+  if change.abs() < table.watch.threshold { "none" } else { ">{clock(table.watch.horizon)}" }
 }
 
 fn clock(step: Step) -> Text {

@@ -1,5 +1,6 @@
 import ./canal { Turnout }
 import ./pools { one }
+import ./samples { QuickCanal, SmallChange, SmallThreshold }
 
 test "a lag is written in hours, minutes and seconds" {
   expect [0, 59, 60, 3599, 3600, 90_061].map(step => clock(step))
@@ -14,7 +15,7 @@ test "there's a row for each turnout, and a column for each change" {
   }
 
   watch = Watch { threshold: 10, horizon: 600 }
-  expect render(canal, build(each(Stepper.all), canal.chain, [-10, 0, 9, 10], watch), watch) == """
+  expect render(canal, build(each(Stepper.all), canal.chain, [-10, 0, 9, 10], watch)) == """
     turnout   -10 L/s  0 L/s  +9 L/s   +10 L/s
     Peña      0:03:00   none    none   0:03:00
     Tail     >0:10:00   none    none  >0:10:00
@@ -29,6 +30,21 @@ test "a turnout's name can't break the table or reach the terminal" {
   }
 
   watch = Watch { threshold: 1, horizon: 9 }
-  expect render(canal, build(:fast, canal.chain, [1], watch), watch).lines()[1]
+  expect render(canal, build(:fast, canal.chain, [1], watch)).lines()[1]
     == "a\u{fffd}\u{fffd}b     0:00:01"
+}
+
+test "each column is the reference's, though changes repeat, mirror or are out of order" (
+  canal: QuickCanal,
+  some_changes: List<SmallChange>,
+  threshold: SmallThreshold,
+  horizon: u8,
+) {
+  var changes: List<FlowChange> = [threshold, 0, 1 - threshold]
+  for change in some_changes.first_items(4) { changes.extend([change, -change, change]) }
+  watch = Watch { threshold, horizon }
+  built = build(each(Stepper.all), canal.chain(), changes, watch)
+  for change in changes {
+    expect built.column(change) == reference.lags(canal.chain(), change, watch)
+  }
 }

@@ -45,8 +45,8 @@ fn print_table(file: Path?, options: TableOptions) -> u8 {
   text = bytes.utf8() else return report(1, "the canal's file isn't UTF-8")
   waterway = canal.parse(text, options.wave_speed) catch e { return report(1, "{e}") }
   watch = Watch { threshold: options.threshold, horizon: options.hours * steps_per_hour }
-  columns = lag_table.build(options.stepper, waterway.chain, options.changes(), watch)
-  print(lag_table.render(waterway, columns, watch))
+  table = lag_table.build(options.stepper, waterway.chain, options.changes(), watch)
+  print(lag_table.render(waterway, table))
 }
 
 fn print_timings(options: BenchOptions) -> u8 {

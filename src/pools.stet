@@ -77,6 +77,20 @@ pub data Watch { threshold: Threshold, horizon: Step }
 // The step at which a change arrives, or none if it hasn't by the horizon.
 pub type Lag = Step?
 
+// A lag in a quarter of the room, for a table that has many.
+pub type PackedLag = i32 where -1 <= it <= max_hours * steps_per_hour
+pub const no_arrival: PackedLag = -1
+
+pub fn pack(lag: Lag) -> PackedLag {
+  claim unpack(result) == lag
+
+  if lag is some(step) { i32(step) } else { no_arrival }
+}
+
+pub fn unpack(lag: PackedLag) -> Lag {
+  if lag == no_arrival { none } else { Int(lag) }
+}
+
 // A change that has reached a check got to every check above it first.
 pub spec fn is_in_order(lags: [Lag]) -> Bool {
   every below in 0..lags.size {
