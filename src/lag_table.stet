@@ -1,10 +1,8 @@
-// Builds the lag table, and lays it out for people to read.
+// Builds the lag table.
 import parallel
-import unicode
-import ./canal { Canal }
 import ./fast
-import ./pools { Flow, FlowChange, Lag, PackedLag, Pool, Step, Watch }
-import ./pools { allows_for_travel, is_in_order, no_arrival, pack, steps_per_hour, unpack }
+import ./pools { Flow, FlowChange, Lag, PackedLag, Pool, Watch }
+import ./pools { allows_for_travel, is_in_order, no_arrival, pack, unpack }
 import ./reference
 
 pub type Stepper = fast | reference
@@ -77,30 +75,4 @@ pub fn Table.packed_column(self, change: FlowChange) -> [PackedLag] {
 
 pub fn Table.column(self, change: FlowChange) -> List<Lag> {
   @packed_column(change).map(lag => unpack(lag))
-}
-
-// Has a row for each turnout.
-pub fn render(canal: Canal, table: Table) -> Text {
-  var rows: List<List<Text>> = [["turnout"] + table.changes.map(change => heading(change))]
-  for turnout in canal.turnouts {
-    rows.push([turnout.name] + table.changes.map(change => entry(table, change, turnout.pool)))
-  }
-
-  var alignments = List.filled(table.changes.size + 1, unicode.Align.right)
-  alignments[0] = :left
-  unicode.format_table(rows, alignments)
-}
-
-fn heading(change: FlowChange) -> Text {
-  if change > 0 { "+{change} L/s" } else { "{change} L/s" }
-}
-
-// A change that will arrive after the horizon mustn't look like one that never will.
-fn entry(table: Table, change: FlowChange, pool: Size) -> Text {
-  if unpack(table.packed_column(change)[pool]) is some(step) { return clock(step) }
-  if change.abs() < table.watch.threshold { "none" } else { ">{clock(table.watch.horizon)}" }
-}
-
-fn clock(step: Step) -> Text {
-  "{step / steps_per_hour}:{(step / 60 % 60).zero_pad(2)}:{(step % 60).zero_pad(2)}"
 }

@@ -5,6 +5,7 @@ import system
 import ./bench
 import ./canal
 import ./lag_table
+import ./layout
 import ./pools { FlowChange, Threshold, Watch, WaveSpeed, max_flow, max_hours, steps_per_hour }
 
 // Works out when a change at a canal's headgate reaches each turnout.
@@ -46,15 +47,16 @@ fn print_table(file: Path?, options: TableOptions) -> u8 {
   waterway = canal.parse(text, options.wave_speed) catch e { return report(1, "{e}") }
   watch = Watch { threshold: options.threshold, horizon: options.hours * steps_per_hour }
   table = lag_table.build(options.stepper, waterway.chain, options.changes(), watch)
-  print(lag_table.render(waterway, table))
+  print(add => layout.write(waterway, table, add))
 }
 
 fn print_timings(options: BenchOptions) -> u8 {
-  print(options.sizes.map(size => bench.report(size, options.change)).join("\n"))
+  timings = options.sizes.map(size => bench.report(size, options.change)).join("\n")
+  print(add => add(timings))
 }
 
-fn print(text: Str) -> u8 {
-  io.with_stdout(add => add(text)) catch e { return report(3, "the output is incomplete: {e}") }
+fn print(write: fn(fn([u8]) fails io.Error) fails io.Error) -> u8 {
+  io.with_stdout(write) catch e { return report(3, "the output is incomplete: {e}") }
   0
 }
 
