@@ -1,0 +1,86 @@
+// The fast stepper for a batch of changes, which go down the canal side by side in vector lanes.
+//
+// The whole canal advances together, a slice of time at a time, so the work stops at the last
+// arrival, and no flow's history is kept. Each pool's clock is set back by the least time that a
+// change needs to pass its check, so a rise leaves one pool and enters the next in the same step.
+import masks
+import cpu/simd512
+import ./batch_pool { BatchPool, Rises, Row, lanes, slice_steps }
+import ./ladder { Ladder, max_size }
+import ./pools { Flow, PackedLag, Pool, Step, Watch, no_arrival, pack }
+import ./reference
+
+// A pool whose check a change can pass by the horizon, and how far its clock is set back.
+data Reach { ladder: Ladder, delay: Step }
+
+// Returns each size's lags in turn, or none if a size or a pool doesn't fit in a lane.
+pub fn lags(chain: [Pool], sizes: [Flow], watch: Watch) -> List<PackedLag>? {
+  tested claim if result is some(found) {
+    found == sizes.flat_map(size => reference.lags(chain, size, watch).map(lag => pack(lag)))
+  }
+
+  if sizes.is_empty() or sizes.size > lanes { return none }
+  if sizes.any(size => size < watch.threshold or size > max_size) { return none }
+  reaches = try reaches_within(chain, watch.horizon)
+  var found = List.filled(sizes.size * chain.size, no_arrival)
+  route(reaches, sizes, watch, edit found)
+  found
+}
+
+fn reaches_within(chain: [Pool], horizon: Step) -> List<Reach>? {
+  var reaches = List<Reach>(), delay = 0
+  for pool in chain {
+    delay += pool.travel_steps + 1
+    if delay > horizon { break }
+    reaches.push(Reach { ladder: try Ladder.of(pool.drain_rate), delay })
+  }
+
+  reaches
+}
+
+simd fn route(reaches: [Reach], sizes: [Flow], watch: Watch, edit found: [PackedLag]) {
+  simd512.enable()
+  if reaches.is_empty() { return }
+  pool_count = found.size / sizes.size
+  threshold = i16(watch.threshold)
+
+  // Any lanes that are left over repeat the last size.
+  var headgate: Row = [0; lanes]
+  for l in 0..lanes { headgate[l] = i16(sizes[min(l, sizes.size - 1)]) }
+
+  // The pools above `first` have settled for good, and those below the moving ones are untouched.
+  var moving = Deque<BatchPool>(), first: Size = 0, end = reaches.size, rises = Rises.new()
+  moving.push_back(BatchPool.new(reaches[0].ladder, headgate))
+  for start in 0..watch.horizon by slice_steps {
+    while end > 0 and start + reaches[end - 1].delay > watch.horizon { end -= 1 }
+
+    // The flow over the latest check, at each end of the slice.
+    var before = copy headgate, after = copy headgate
+    rises.clear()
+    for at in first..end {
+      if at - first == moving.size {
+        if rises.is_steady { break }
+        moving.push_back(BatchPool.new(reaches[at].ladder, [0; lanes]))
+      }
+
+      edit pool = moving[at - first]
+      for l in 0..lanes { before[l] -= pool.excess[l] }
+      if not (rises.is_steady and pool.is_settled()) { pool.advance(edit rises) }
+      for l in 0..lanes { after[l] -= pool.excess[l] }
+
+      var arrivals = masks.bitmask_x64(l => (before[l] < threshold) & (after[l] >= threshold))
+      while arrivals != 0 {
+        lane = masks.first_set_bit(arrivals)
+        arrivals = masks.clear_first_set_bit(arrivals)
+        lag = start + rises.step_of(lane, threshold - before[lane]) + reaches[at].delay
+        if lane < sizes.size and lag <= watch.horizon { found[lane * pool_count + at] = pack(lag) }
+      }
+    }
+
+    if first >= end or masks.bitmask_x64(l => after[l] < threshold) == 0 { return }
+    while moving.size > 1 and moving[0].is_settled() {
+      _ = moving.pop_front()
+      first += 1
+    }
+  }
+}

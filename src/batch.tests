@@ -1,0 +1,46 @@
+import ./fast
+import ./ladder { max_spacing }
+import ./pools { max_hours, one, steps_per_hour }
+import ./samples { QuickCanal, SmallThreshold }
+
+// The stepper for one change is proved to give the reference's lags, and is quick enough to compare
+// with on long runs.
+fn one_by_one(chain: [Pool], sizes: [Flow], watch: Watch) -> List<PackedLag> {
+  sizes.flat_map(size => fast.lags(chain, size, watch).map(lag => pack(lag)))
+}
+
+test "the lags are the reference's, through quick pools" (
+  canal: QuickCanal,
+  threshold: SmallThreshold,
+  extra: u8,
+  more: List<u8>,
+  horizon: u8,
+) {
+  sizes: List<Flow> = ([extra] + more.first_items(lanes - 1)).map(size => threshold + size)
+  watch = Watch { threshold, horizon }
+  expect lags(canal.chain(), sizes, watch) == one_by_one(canal.chain(), sizes, watch)
+}
+
+test "a change that arrives at the horizon counts, on either side of a slice's end" {
+  // The outflow gets to 1 L/s when the pool has half of 2 × steps litres.
+  steps = slice_steps + each(-1, 0, 1, 2)
+  chain = [Pool { travel_steps: 7, drain_rate: one / (2 * steps) + 1 }]
+  expect lags(chain, [1], Watch { threshold: 1, horizon: 7 + steps }) == [pack(7 + steps)]
+  expect lags(chain, [1], Watch { threshold: 1, horizon: 6 + steps }) == [no_arrival]
+}
+
+test "the largest and the least size, through the quickest and the slowest pools that fit" {
+  quickest = Pool { travel_steps: 0, drain_rate: one }
+  slowest = Pool { travel_steps: 5, drain_rate: one / max_spacing + 1 }
+  chain = [quickest, slowest, quickest]
+  watch = Watch { threshold: 1, horizon: max_hours * steps_per_hour }
+  expect lags(chain, [max_size, 1], watch) == one_by_one(chain, [max_size, 1], watch)
+}
+
+test "what doesn't fit in the lanes is turned down" {
+  quick = Pool { travel_steps: 0, drain_rate: one }
+  watch = Watch { threshold: 10, horizon: 100 }
+  expect lags([quick], [20, each(9, max_size + 1)], watch) is none
+  expect lags([quick], List.filled(each(0, lanes + 1), 20), watch) is none
+  expect lags([quick, Pool { travel_steps: 0, drain_rate: one / max_spacing }], [20], watch) is none
+}
