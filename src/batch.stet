@@ -5,10 +5,12 @@
 // change needs to pass its check, so a rise leaves one pool and enters the next in the same step.
 import masks
 import cpu/simd512
-import ./batch_pool { BatchPool, Rises, Row, lanes, slice_steps }
+import ./batch_pool { BatchPool }
 import ./ladder { Ladder, max_size }
 import ./pools { Flow, PackedLag, Pool, Step, Watch, no_arrival, pack }
 import ./reference
+import ./rises { Rises, slice_steps }
+import ./rows { Row, lanes, lowest }
 
 // A pool whose check a change can pass by the horizon, and how far its clock is set back.
 data Reach { ladder: Ladder, delay: Step }
@@ -56,16 +58,16 @@ simd fn route(reaches: [Reach], sizes: [Flow], watch: Watch, edit found: [Packed
 
     // The flow over the latest check, at each end of the slice.
     var before = copy headgate, after = copy headgate
-    rises.clear()
+    rises.form = :steady
     for at in first..end {
       if at - first == moving.size {
-        if rises.is_steady { break }
+        if rises.form is :steady { break }
         moving.push_back(BatchPool.new(reaches[at].ladder, [0; lanes]))
       }
 
       edit pool = moving[at - first]
       for l in 0..lanes { before[l] -= pool.excess[l] }
-      if not (rises.is_steady and pool.is_settled()) { pool.advance(edit rises) }
+      pool.advance(edit rises)
       for l in 0..lanes { after[l] -= pool.excess[l] }
 
       var arrivals = masks.bitmask_x64(l => (before[l] < threshold) & (after[l] >= threshold))
@@ -77,7 +79,7 @@ simd fn route(reaches: [Reach], sizes: [Flow], watch: Watch, edit found: [Packed
       }
     }
 
-    if first >= end or masks.bitmask_x64(l => after[l] < threshold) == 0 { return }
+    if first >= end or lowest(after) >= threshold { return }
     while moving.size > 1 and moving[0].is_settled() {
       _ = moving.pop_front()
       first += 1

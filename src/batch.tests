@@ -1,3 +1,4 @@
+import sim
 import ./fast
 import ./ladder { max_spacing }
 import ./pools { max_hours, one, steps_per_hour }
@@ -43,4 +44,24 @@ test "what doesn't fit in the lanes is turned down" {
   expect lags([quick], [20, each(9, max_size + 1)], watch) is none
   expect lags([quick], List.filled(each(0, lanes + 1), 20), watch) is none
   expect lags([quick, Pool { travel_steps: 0, drain_rate: one / max_spacing }], [20], watch) is none
+}
+
+// Up to eight unlike pools, whose time constants are at most a length that's chosen for the canal.
+fn any_chain() -> List<Pool> {
+  longest = sim.one_of([3, 30, 300, 3000, max_spacing - 2])
+  List.filled_by(1 + Sim.below(8), _ => Pool {
+    travel_steps: Sim.below(2000),
+    drain_rate: one * 1000 / (1000 + Sim.below(1000 * longest)),
+  })
+}
+
+test "the lags are the same through strides of every length" (_seed: u16) {
+  chain = any_chain()
+  threshold = sim.one_of([1, 10, 1 + Sim.below(300)])
+  least = threshold + Sim.below(sim.one_of([3, 100, 2000]))
+  spread = sim.one_of([10, 1000])
+  sizes = List<Flow>.filled_by(1 + Sim.below(4), _ => least + Sim.below(spread))
+  watch = Watch { threshold, horizon: Sim.below(sim.one_of([20_000, 200_000])) }
+  trace((chain, sizes, watch))
+  expect lags(chain, sizes, watch) == one_by_one(chain, sizes, watch)
 }

@@ -1,22 +1,39 @@
 // One pool under a batch of changes, each in its own vector lane, for one slice of time.
-import masks
+//
+// A slice is cut into strides, as long as they can be while no lane's inflow or outflow rises twice
+// in one. The other steps of a stride are quiet, so all of it takes one pass, whatever its length.
+// Only where a flow rises by more than 1 L/s in a step does the pool go a step at a time.
 import cpu/simd512
-import ./ladder { Ladder }
+import ./ladder { Ladder, max_spacing }
+import ./rises { Form, Rises, Steps, not_yet, slice_steps }
+import ./rows { Row, any_negative, highest, lanes, lowest, quotient }
 
-pub const lanes = 64
-pub type Row = [i16; lanes]
+// For each limit, the longest stride that's within it and divides a slice, or 0 if there's none.
+const longest_stride: List<u16> = List.filled_by(slice_steps + 1, limit => {
+  var stride = limit
+  while stride > 0 and slice_steps % stride != 0 { stride -= 1 }
+  u16(stride)
+})
 
-pub const slice_steps = 1680
+// A slow pool's strides are shortened so that it plans to gain no more than this in one, in litres.
+// Its sums then fit in 16 bits, even if its excess grows in every stride and the stride's length is
+// rounded up to a power of two.
+const planned_gain = 12_000
+const max_gain = 2 * (planned_gain + slice_steps)
+
+const max_room = max_spacing + slice_steps
 
 pub type BatchPool {
   ladder: Ladder,
-  room: Row,                 // The litres that it can gain before its outflow rises.
-  spare: [u16; lanes],       // That of the next rung.
+  room: Row,                 // The litres that it can gain and stay below its next rung.
+  spare: [u16; lanes],       // That rung's.
   pub readonly excess: Row,  // Its inflow less its outflow, in L/s.
   peak: i16,                 // The most excess in any lane.
-}
+} where every l in 0..lanes { 0 <= room[l] <= max_room and 0 <= excess[l] <= peak }
 
 pub fn BatchPool.new(ladder: Ladder, inflow: Row) -> BatchPool {
+  require not any_negative(inflow)
+
   BatchPool {
     ladder,
     room: [ladder.first_rung - 1; lanes],
@@ -29,45 +46,164 @@ pub fn BatchPool.new(ladder: Ladder, inflow: Row) -> BatchPool {
 // Nothing will change here until the inflow does.
 pub fn BatchPool.is_settled(self) -> Bool { @peak == 0 }
 
-// How the flow over a check rises in a slice. Each row has the L/s that it gains in one step.
-pub type Rises { rows: List<Row>, pub readonly is_steady: Bool }
-
-pub fn Rises.new() -> Rises {
-  Rises { rows: List.filled(slice_steps, [0; lanes]), is_steady: true }
-}
-
-pub fn Rises.clear(edit self) { @is_steady = true }
-
-// The step in the slice by which a lane's flow has risen by so much.
-pub fn Rises.step_of(self, lane: Size, rise: Int) -> Int {
-  var risen = 0
-  for step, row in @rows {
-    risen += row[lane]
-    if risen >= rise { return step }
-  }
-
-  panic("the flow rises that far in this slice")
-}
-
 // Runs the pool for a slice, and replaces its inflow's rises with its outflow's.
 pub fn BatchPool.advance(edit self, edit rises: Rises) {
-  if rises.is_steady { rises.rows.fill([0; lanes]) }
-  rises.is_steady = @take_steps(edit rises.rows) == 0
+  if rises.form is :steady {
+    if @is_settled() { return }
+    rises.rows[1] = [not_yet; lanes]
+    rises.form = :times(slice_steps, slice_steps)
+  }
+
+  if rises.form is :times(inflow_stride, inflow_gap) {
+    // The outflow rises about once in spacing / excess steps. If that's too hopeful, try again.
+    outflow_gap = min(Int(@ladder.spacing), planned_gain) / max(@peak, 1)
+    var stride = Int(longest_stride[min(inflow_gap, outflow_gap)])
+    while stride > 0 {
+      if @take_strides(rises.rows, inflow_stride, edit rises.scratch, stride) is some(form) {
+        swap(edit rises.rows, edit rises.scratch)
+        rises.form = form
+        return
+      }
+
+      stride = longest_stride[stride - 1]
+    }
+
+    rises.times_to_counts(inflow_stride)
+  }
+
+  match @take_steps(edit rises.rows[1..]) {
+    0 => rises.form = :steady
+    1 => rises.counts_to_times()
+    else => {}
+  }
 }
 
-// Takes a step for each row of rises. Returns the most that any outflow rose in one.
-simd fn BatchPool.take_steps(edit self, edit rows: [Row]) -> Int {
+// Returns the outflow's form. If a lane's outflow rises twice in a stride, it returns none, and
+// leaves the pool as it was. Each number of bits in the stride has its own unrolled division.
+fn BatchPool.take_strides(
+  edit self,
+  inflow: [Row],
+  inflow_stride: Steps,
+  edit outflow: [Row],
+  stride: Steps,
+) -> Form? {
+  match (stride - 1).bit_width() {
+    0 | 1 => @take_strides_of<1>(inflow, inflow_stride, edit outflow, stride)
+    2 => @take_strides_of<2>(inflow, inflow_stride, edit outflow, stride)
+    3 => @take_strides_of<3>(inflow, inflow_stride, edit outflow, stride)
+    4 => @take_strides_of<4>(inflow, inflow_stride, edit outflow, stride)
+    5 => @take_strides_of<5>(inflow, inflow_stride, edit outflow, stride)
+    6 => @take_strides_of<6>(inflow, inflow_stride, edit outflow, stride)
+    7 => @take_strides_of<7>(inflow, inflow_stride, edit outflow, stride)
+    8 => @take_strides_of<8>(inflow, inflow_stride, edit outflow, stride)
+    9 => @take_strides_of<9>(inflow, inflow_stride, edit outflow, stride)
+    10 => @take_strides_of<10>(inflow, inflow_stride, edit outflow, stride)
+    else => @take_strides_of<11>(inflow, inflow_stride, edit outflow, stride)
+  }
+}
+
+// Nearly all of a large table's time is spent here. The invariants show that nothing overflows, and
+// so keep guards out of the loops over lanes. Those loops only stay in registers while they're
+// short and choose values, so look at `stet asm take_strides_of` after an edit.
+simd fn BatchPool.take_strides_of<bits>(
+  edit self,
+  inflow: [Row],
+  inflow_stride: Steps,
+  edit outflow: [Row],
+  stride: Steps,
+) -> Form? {
+  require stride <= 1 << bits, (@peak + slice_steps / stride) << bits <= max_gain
+
+  simd512.enable()
+  Ladder { spacing, part, period, .. } = @ladder
+  var room = @room, excess = @excess, spare = @spare
+  var latest = [not_yet; lanes], gap = [i16(slice_steps); lanes]
+  width = i16(stride)
+  for done in 0..slice_steps / stride {
+    invariant every k in 0..lanes { 0 <= room[k] <= max_room }
+    invariant every k in 0..lanes { 0 <= excess[k] <= @peak + done }
+    invariant every k in 0..lanes { not_yet <= latest[k] }
+
+    // The inflow's row for this stride's last step may look past it, and then the one before can't.
+    start = i16(done * stride)
+    end = start + width
+    at = Int(u32(end - 1) / u32(inflow_stride))
+    earlier = inflow[at]
+    later = inflow[at + 1]
+
+    // Take in the whole stride's water. If that reaches a rung, find the step in which it did.
+    var newest = latest
+    for l in 0..lanes {
+      invariant every k in 0..lanes { room[k] <= max_room and (k < l or 0 <= room[k]) }
+      invariant every k in 0..lanes { 0 <= excess[k] <= @peak + done + Int(k < l) }
+      invariant every k in 0..lanes { not_yet <= newest[k] }
+      invariant every k in 0..l { can_climb(room[k], excess[k], newest[k] - start, 1 << bits) }
+
+      rise = if later[l] < end { later[l] } else { earlier[l] }
+      has_rise = (start <= rise) & (rise < end)
+      wait = if has_rise { rise - start } else { 0 }
+
+      // A rise counts as if it came at the start, with room for the litres that it didn't bring.
+      raised = if has_rise { excess[l] + 1 } else { excess[l] }
+      left = room[l] + wait - raised * width
+
+      // But one that comes after the rung is reached has no part in reaching it.
+      rises_first = has_rise & (excess[l] * wait <= room[l])
+      litres = if rises_first { room[l] + wait } else { room[l] }
+      rate = if rises_first { excess[l] + 1 } else { excess[l] }
+      newest[l] = if left < 0 { start + quotient<bits>(litres, rate) } else { latest[l] }
+      (room[l], excess[l]) = (left, raised)
+    }
+
+    // Where a rung was reached, aim at the next, and let out a litre more in each remaining step.
+    for l in 0..lanes {
+      invariant every k in 0..lanes { room[k] <= max_room }
+      invariant every k in 0..lanes { 0 <= excess[k] <= @peak + done + 1 }
+      invariant every k in l..lanes { can_climb(room[k], excess[k], newest[k] - start, 1 << bits) }
+
+      climbs = room[l] < 0
+      is_longer = climbs & (spare[l] < part)
+      longer = if is_longer { room[l] + 1 } else { room[l] }
+      room[l] = if climbs { longer + (spacing + end - 1 - newest[l]) } else { longer }
+      spare[l] = if is_longer {
+        spare[l] + (period - part)
+      } else if climbs {
+        spare[l] - part
+      } else {
+        spare[l]
+      }
+
+      excess[l] = if climbs { excess[l] - 1 } else { excess[l] }
+      gap[l] = if climbs { min(gap[l], newest[l] - latest[l]) } else { gap[l] }
+    }
+
+    if any_negative(room) { return none }
+    latest = newest
+    outflow[done + 1] = latest
+  }
+
+  (@room, @excess, @spare, @peak) = (room, excess, spare, highest(excess))
+  if highest(latest) < 0 { :steady } else { :times(stride, lowest(gap)) }
+}
+
+// A lane that has reached a rung was filling, and got there within the stride.
+spec fn can_climb(room: Int, excess: Int, steps: Int, most_steps: Int) -> Bool {
+  room >= 0 or (room >= -max_gain and excess > 0 and 0 <= steps <= most_steps)
+}
+
+// Takes a step for each row of counts. Returns the most that any outflow rose in one.
+simd fn BatchPool.take_steps(edit self, edit counts: [Row]) -> Int {
   simd512.enable()
   Ladder { spacing, part, period, .. } = @ladder
   var room = @room, excess = @excess, spare = @spare, most: Row = [0; lanes]
-  for edit row in rows {
+  for edit row in counts {
     for l in 0..lanes {
       excess[l] += row[l]
       room[l] -= excess[l]
     }
 
     var count: Row = [0; lanes]
-    while masks.bitmask_x64(l => room[l] < 0) != 0 {
+    while any_negative(room) {
       for l in 0..lanes {
         if room[l] < 0 {
           is_longer = spare[l] < part
@@ -88,10 +224,4 @@ simd fn BatchPool.take_steps(edit self, edit rows: [Row]) -> Int {
 
   (@room, @excess, @spare, @peak) = (room, excess, spare, highest(excess))
   highest(most)
-}
-
-inline fn highest(row: Row) -> i16 {
-  var most: i16 = 0
-  for l in 0..lanes { most = max(most, row[l]) }
-  most
 }
