@@ -7,13 +7,37 @@ import masks
 import cpu/simd512
 import ./batch_pool { BatchPool }
 import ./ladder { Ladder, max_size }
-import ./pools { Flow, PackedLag, Pool, Step, Watch, no_arrival, pack }
+import ./pools { Flow, PackedLag, Pool, Step, Watch, no_arrival, one, pack }
 import ./reference
 import ./rises { Rises, slice_steps }
 import ./rows { Row, lanes, lowest }
 
 // A pool whose check a change can pass by the horizon, and how far its clock is set back.
 data Reach { ladder: Ladder, delay: Step }
+
+// A pass over a batch takes about as long as one over a single change, but single changes can be
+// spread over the cores, and not every processor has wide vectors.
+const passes_per_batch_pass = 5.0
+const passes_to_start = 10_000.0
+
+// Estimates whether a batch would be quicker than its changes one at a time. It isn't if they're
+// few or small, or if the pools are so quick that a flow makes all of its rise in a few steps.
+pub fn is_worthwhile(chain: [Pool], sizes: [Flow]) -> Bool {
+  largest = F64(sizes.max() else return false)
+  var variance = 0.0, alone = 0.0, together = passes_to_start
+  for pool in chain {
+    time_constant = F64(one) / F64(pool.drain_rate)
+    variance += time_constant * (time_constant - 1.0)
+    rise_time = 1.0 + 6.0 * variance.sqrt()
+    for size in sizes { alone += min(F64(size), rise_time) }
+
+    // Each slice has an overhead of a few passes, however long its strides are.
+    stride = if rise_time < 2.0 * largest { 1.0 } else { min(time_constant, F64(slice_steps / 4)) }
+    together += largest + (rise_time + F64(slice_steps)) / stride
+  }
+
+  together * passes_per_batch_pass < alone
+}
 
 // Returns each size's lags in turn, or none if a size or a pool doesn't fit in a lane.
 pub fn lags(chain: [Pool], sizes: [Flow], watch: Watch) -> List<PackedLag>? {

@@ -65,3 +65,12 @@ test "the lags are the same through strides of every length" (_seed: u16) {
   trace((chain, sizes, watch))
   expect lags(chain, sizes, watch) == one_by_one(chain, sizes, watch)
 }
+
+test "a batch is worthwhile for many large changes down real pools, and not otherwise" {
+  real = List.filled(300, Pool { travel_steps: 1800, drain_rate: one / 2000 })
+  quickest = List.filled(300, Pool { travel_steps: 0, drain_rate: one })
+  many = List<Flow>.filled_by(lanes, l => 1000 + 10 * l)
+  expect is_worthwhile(real, many)
+  expect not is_worthwhile(real, many[..3])
+  expect not is_worthwhile(quickest, many)
+}

@@ -1,9 +1,11 @@
 // Builds the lag table.
 import parallel
+import ./batch
 import ./fast
 import ./pools { Flow, FlowChange, Lag, PackedLag, Pool, Watch }
 import ./pools { allows_for_travel, is_in_order, no_arrival, pack, unpack }
 import ./reference
+import ./rows { lanes }
 
 pub type Stepper = fast | reference
 
@@ -36,11 +38,11 @@ pub fn build(
   tested claim every change in changes { allows_for_travel(result.column(change), chain) }
   tested claim every lag in result.column(0) { lag is none }
 
-  sizes = sizes_that_arrive(changes, watch)
+  sizes: List<Flow> = if chain.is_empty() { [] } else { sizes_that_arrive(changes, watch) }
   var lags = List.filled((sizes.size + 1) * chain.size, no_arrival)
-  parallel.each_index(sizes.size, i => {
-    edit column = lags.chunk(i, chain.size)
-    route_one(stepper, chain, sizes[i], watch, edit column)
+  parallel.each_index(sizes.size.ceil_div(lanes), i => {
+    edit columns = lags.chunk_up_to(i, lanes * chain.size)
+    route_batch(stepper, chain, sizes[i * lanes..].first_items(lanes), watch, edit columns)
   })
 
   Table { changes, watch, pool_count: chain.size, sizes, lags }
@@ -56,6 +58,26 @@ fn sizes_that_arrive(changes: [FlowChange], watch: Watch) -> List<Flow> {
   sizes.sort_by_int(size => -size)
   sizes.dedup()
   sizes
+}
+
+fn route_batch(
+  stepper: Stepper,
+  chain: [Pool],
+  sizes: [Flow],
+  watch: Watch,
+  edit columns: [PackedLag],
+) {
+  if stepper is :fast
+      and batch.is_worthwhile(chain, sizes)
+      and batch.lags(chain, sizes, watch) is some(found) {
+    columns[..found.size].copy_from(found)
+    return
+  }
+
+  parallel.each_index(sizes.size, i => {
+    edit column = columns.chunk(i, chain.size)
+    route_one(stepper, chain, sizes[i], watch, edit column)
+  })
 }
 
 fn route_one(stepper: Stepper, chain: [Pool], size: Flow, watch: Watch, edit column: [PackedLag]) {
