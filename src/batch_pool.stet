@@ -97,8 +97,7 @@ fn BatchPool.take_strides(
     7 => @take_strides_of<7>(inflow, inflow_stride, edit outflow, stride)
     8 => @take_strides_of<8>(inflow, inflow_stride, edit outflow, stride)
     9 => @take_strides_of<9>(inflow, inflow_stride, edit outflow, stride)
-    10 => @take_strides_of<10>(inflow, inflow_stride, edit outflow, stride)
-    else => @take_strides_of<11>(inflow, inflow_stride, edit outflow, stride)
+    else => @take_strides_of<10>(inflow, inflow_stride, edit outflow, stride)
   }
 }
 
@@ -139,17 +138,17 @@ simd fn BatchPool.take_strides_of<bits>(
       invariant every k in 0..lanes { not_yet <= newest[k] }
       invariant every k in 0..l { can_climb(room[k], excess[k], newest[k] - start, 1 << bits) }
 
-      rise = if later[l] < end { later[l] } else { earlier[l] }
-      has_rise = (start <= rise) & (rise < end)
-      wait = if has_rise { rise - start } else { 0 }
+      wait = min(steps_until(later[l], start), steps_until(earlier[l], start))
+      has_rise = wait < u16(width)
 
       // A rise counts as if it came at the start, with room for the litres that it didn't bring.
       raised = if has_rise { excess[l] + 1 } else { excess[l] }
-      left = room[l] + wait - raised * width
+      widened = if has_rise { room[l] + i16(wait) } else { room[l] }
+      left = widened - raised * width
 
       // But one that comes after the rung is reached has no part in reaching it.
-      rises_first = has_rise & (excess[l] * wait <= room[l])
-      litres = if rises_first { room[l] + wait } else { room[l] }
+      rises_first = has_rise and excess[l] * i16(wait) <= room[l]
+      litres = if rises_first { widened } else { room[l] }
       rate = if rises_first { excess[l] + 1 } else { excess[l] }
       newest[l] = if left < 0 { start + quotient<bits>(litres, rate) } else { latest[l] }
       (room[l], excess[l]) = (left, raised)
@@ -185,6 +184,9 @@ simd fn BatchPool.take_strides_of<bits>(
   (@room, @excess, @spare, @peak) = (room, excess, spare, highest(excess))
   if highest(latest) < 0 { :steady } else { :times(stride, lowest(gap)) }
 }
+
+// A step that's past is meant to wrap, so that it's further off than any that's to come.
+inline fn steps_until(step: i16, now: i16) -> u16 { u16.wrap(step -% now) }
 
 // A lane that has reached a rung was filling, and got there within the stride.
 spec fn can_climb(room: Int, excess: Int, steps: Int, most_steps: Int) -> Bool {

@@ -2,9 +2,10 @@
 import unicode
 import ./canal { Canal }
 import ./lag_table { Table }
-import ./pools { FlowChange, PackedLag, Step, steps_per_hour, unpack }
+import ./pools { FlowChange, PackedLag, Step, no_arrival, steps_per_hour, unpack }
 
 const column_gap = 2
+const lags_per_cache_line = 16
 const shortest_clock = "0:00:00".size
 
 // Its width includes the gap on its left.
@@ -53,19 +54,21 @@ fn heading(change: FlowChange) -> Text {
 }
 
 fn widest_entry(canal: Canal, lags: [PackedLag], missing_width: Size) -> Size {
-  var widest: Size = 0
+  var latest = no_arrival, is_any_missing = false
   for turnout in canal.turnouts {
-    width = if unpack(lags[turnout.pool]) is some(step) { clock_width(step) } else { missing_width }
-    widest = max(widest, width)
+    latest = max(latest, lags[turnout.pool])
+    is_any_missing |= lags[turnout.pool] == no_arrival
   }
 
-  widest
+  widest_lag = if unpack(latest) is some(step) { clock_width(step) } else { 0 }
+  if is_any_missing { max(widest_lag, missing_width) } else { widest_lag }
 }
 
 fn fill_cells(edit cells: [u8], columns: [Column], pool: Size, on_its_way: [u8]) {
   cells.fill(' ')
   var end: Size = 0
   for column in columns {
+    column.lags.prefetch(pool + lags_per_cache_line)
     end += column.width
     if unpack(column.lags[pool]) is some(step) {
       put_clock(edit cells[..end], step)

@@ -3,7 +3,7 @@ import cpu/simd512
 import ./rows { Row, lanes, lowest }
 
 // It has many divisors, since a slice is cut into strides of equal length.
-pub const slice_steps = 1680
+pub const slice_steps = 840
 
 pub type Steps = Int where 1 <= it <= slice_steps
 

@@ -3,6 +3,8 @@
 pub const lanes = 64
 pub type Row = [i16; lanes]
 
+const half = lanes / 2
+
 pub inline fn highest(row: Row) -> i16 {
   claim every l in 0..lanes { row[l] <= result }
 
@@ -22,15 +24,16 @@ pub inline fn lowest(row: Row) -> i16 {
   least
 }
 
-// `row.any` would test the lanes one at a time.
+// `row.any` would test the lanes one at a time. Folding the row in half saves joining two masks.
 pub inline fn any_negative(row: Row) -> Bool {
   claim result or every l in 0..lanes { row[l] >= 0 }
 
   var found = false
-  for l in 0..lanes {
+  for l in 0..half {
     invariant found or every k in 0..l { row[k] >= 0 }
+    invariant found or every k in half..half + l { row[k] >= 0 }
 
-    found |= row[l] < 0
+    found |= min(row[l], row[half + l]) < 0
   }
 
   found
