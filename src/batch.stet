@@ -10,14 +10,14 @@ import ./ladder { Ladder, max_size }
 import ./pools { Flow, PackedLag, Pool, Step, Watch, no_arrival, one, pack }
 import ./reference
 import ./rises { Rises, slice_steps }
-import ./rows { Row, lanes, lowest }
+import ./rows { lanes, lowest }
 
 // A pool whose check a change can pass by the horizon, and how far its clock is set back.
 data Reach { ladder: Ladder, delay: Step }
 
 // A pass over a batch takes about as long as one over a single change, but single changes can be
 // spread over the cores, and not every processor has wide vectors.
-const passes_per_batch_pass = 5.0
+const passes_per_batch_pass = 8.0
 const passes_to_start = 10_000.0
 
 // Estimates whether a batch would be quicker than its changes one at a time. It isn't if they're
@@ -39,18 +39,20 @@ pub fn is_worthwhile(chain: [Pool], sizes: [Flow]) -> Bool {
   together * passes_per_batch_pass < alone
 }
 
-// Returns each size's lags in turn, or none if a size or a pool doesn't fit in a lane.
-pub fn lags(chain: [Pool], sizes: [Flow], watch: Watch) -> List<PackedLag>? {
-  tested claim if result is some(found) {
+// Fills `found` with each size's lags in turn. Returns false if a size or a pool doesn't fit in a
+// lane.
+pub fn find_lags(chain: [Pool], sizes: [Flow], watch: Watch, edit found: [PackedLag]) -> Bool {
+  require found.size == sizes.size * chain.size
+  tested claim if result {
     found == sizes.flat_map(size => reference.lags(chain, size, watch).map(lag => pack(lag)))
   }
 
-  if sizes.is_empty() or sizes.size > lanes { return none }
-  if sizes.any(size => size < watch.threshold or size > max_size) { return none }
-  reaches = try reaches_within(chain, watch.horizon)
-  var found = List.filled(sizes.size * chain.size, no_arrival)
-  route(reaches, sizes, watch, edit found)
-  found
+  if sizes.is_empty() or sizes.size > lanes { return false }
+  if sizes.any(size => size < watch.threshold or size > max_size) { return false }
+  reaches = reaches_within(chain, watch.horizon) else return false
+  found.fill(no_arrival)
+  if not reaches.is_empty() { route(reaches, sizes, watch, edit found) }
+  true
 }
 
 fn reaches_within(chain: [Pool], horizon: Step) -> List<Reach>? {
@@ -66,13 +68,12 @@ fn reaches_within(chain: [Pool], horizon: Step) -> List<Reach>? {
 
 simd fn route(reaches: [Reach], sizes: [Flow], watch: Watch, edit found: [PackedLag]) {
   simd512.enable()
-  if reaches.is_empty() { return }
   pool_count = found.size / sizes.size
   threshold = i16(watch.threshold)
 
   // Any lanes that are left over repeat the last size.
-  var headgate: Row = [0; lanes]
-  for l in 0..lanes { headgate[l] = i16(sizes[min(l, sizes.size - 1)]) }
+  var headgate = [i16(sizes[sizes.size - 1]); lanes]
+  for l, size in sizes { headgate[l] = i16(size) }
 
   // The pools above `first` have settled for good, and those below the moving ones are untouched.
   var moving = Deque<BatchPool>(), first: Size = 0, end = reaches.size, rises = Rises.new()

@@ -4,6 +4,11 @@ import ./ladder { max_spacing }
 import ./pools { max_hours, one, steps_per_hour }
 import ./samples { QuickCanal, SmallThreshold }
 
+fn lags(chain: [Pool], sizes: [Flow], watch: Watch) -> List<PackedLag>? {
+  var found = List<PackedLag>.filled(sizes.size * chain.size, 0)
+  if find_lags(chain, sizes, watch, edit found) { found } else { none }
+}
+
 // The stepper for one change is proved to give the reference's lags, and is quick enough to compare
 // with on long runs.
 fn one_by_one(chain: [Pool], sizes: [Flow], watch: Watch) -> List<PackedLag> {

@@ -32,7 +32,7 @@ pub type BatchPool {
 } where every l in 0..lanes { 0 <= room[l] <= max_room and 0 <= excess[l] <= peak }
 
 pub fn BatchPool.new(ladder: Ladder, inflow: Row) -> BatchPool {
-  require not any_negative(inflow)
+  require every l in 0..lanes { inflow[l] >= 0 }
 
   BatchPool {
     ladder,

@@ -67,11 +67,8 @@ fn route_batch(
   watch: Watch,
   edit columns: [PackedLag],
 ) {
-  if stepper is :fast
-      and batch.is_worthwhile(chain, sizes)
-      and batch.lags(chain, sizes, watch) is some(found) {
-    columns[..found.size].copy_from(found)
-    return
+  if stepper is :fast and batch.is_worthwhile(chain, sizes) {
+    if batch.find_lags(chain, sizes, watch, edit columns[..sizes.size * chain.size]) { return }
   }
 
   parallel.each_index(sizes.size, i => {
