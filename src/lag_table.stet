@@ -26,7 +26,7 @@ pub fn build(
   watch: Watch,
 ) -> Table {
   // Whichever stepper builds it, it's the reference's table.
-  tested claim result.changes == changes
+  claim result.changes == changes
   tested claim every change in changes {
     result.column(change) == reference.lags(chain, change, watch)
   }
