@@ -26,6 +26,12 @@ awk -v header=$header 'BEGIN {
 compare --from 10 --to 20010 --by 4000 --hours 120
 [ "$(grep -Ec '^T[0-9]+( +[0-9]+:[0-9:]+){6}$' fast)" = 100 ]
 
+# Two batches, either side of the largest change that fits a lane, through the slowest pool that does.
+printf '%s\n' $header Slowest,900,27999,1 Quickest,1,1,1 Short,50,70,3 Long,4000,90001,7 \
+  Slowest,900,27999,1 > canal.csv
+compare --from 32704 --to 32831 --by 1 --threshold 32000 --hours 60
+[ "$(grep -Ec '^[A-Za-z]+( +[0-9]+:[0-9:]+){128}$' fast)" = 5 ]
+
 # The most columns that there can be.
 printf '%s\n' $header Only,3,1,1 > canal.csv
 "$PROGRAM" table canal.csv --from -1000000 --to 1000000 --by 1 > fast
