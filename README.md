@@ -66,15 +66,34 @@ That times them on made-up canals, on one core, as far as the last arrival. On o
 the gain is less. `--pools` sets a canal's size, up to 5,000, but the reference's time grows with its
 square: this bench takes about 10 seconds, and `--pools 2000` about 6 minutes.
 
+## Large tables
+A table routes each size of change once, on all cores. Where it's quicker, the fast stepper takes 64
+changes side by side in vector lanes (src/batch.stet), in strides of as many seconds as pass between
+one L/s and the next. The bench doesn't time that.
+
+For 300 pools and 1,501 columns, from -5,000 to +10,000 L/s, on four cores of a shared machine:
+
+| | Time | Memory |
+|-|-:|-:|
+| One change at a time | 5.4 s | 7.1 MB |
+| In batches, with AVX2 | 0.46 s | 5.6 MB |
+| In batches, with AVX-512 | 0.18 s | 5.3 MB |
+
+Changes above 32,767 L/s go one at a time, and so does a canal with a pool whose `storage_m2` is
+about 28,000 times its `routing` or more. The lags are the same either way.
+
 ## What's proved, and what's tested
 Proved, for all pools, flow changes and options within the limits:
-- The fast stepper's lags are the reference's, entry for entry.
-- Lags never decrease going downstream, and nothing arrives below a pool that it hasn't reached.
-- No fixed-point intermediate overflows, in setting up a pool or in either stepper.
-- A change of zero, or any below the threshold, gives no arrival.
-- No lag is shorter than the sum of the crossing times down to that pool.
+- For one change at a time, the fast stepper's lags are the reference's, entry for entry.
+- No fixed-point intermediate overflows, in setting up a pool or in routing one change at a time.
+- In those lags:
+  - They never decrease going downstream, and nothing arrives below a pool that it hasn't reached.
+  - A change of zero, or any below the threshold, gives no arrival.
+  - None is shorter than the sum of the crossing times down to that pool.
 
 Only tested:
+- That a batch's lags are the reference's, and that each column of the table gets its own change's
+  lags. So the rules above are only tested of the table as a whole, whichever stepper builds it.
 - That the reference follows the model above, including how a pool's numbers are rounded. It's
   compared with cases worked by hand, a separately written model, and the exact solution for equal
   pools.
@@ -82,4 +101,7 @@ Only tested:
   the end.
 - Reading the file and the options, matching turnouts to pools, printing the table, and the bench.
 
-That a turnout's pool is in the table is checked at run time.
+Checked at run time:
+- That nothing overflows in a batch, where the compiler hasn't ruled it out. Two subtractions there
+  are meant to wrap, each as a way to compare.
+- That a turnout's pool is in the table.
