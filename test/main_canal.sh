@@ -1,14 +1,7 @@
 #!/bin/sh
 # A long main canal that narrows toward its tail, for 1,501 changes, which go in batches.
 set -eu
-awk 'BEGIN {
-  print "turnout,length_m,storage_m2,routing"
-  for (i = 0; i < 300; i++) {
-    length_m = 500 + (i * i * 7919 + i * 104729) % 4501
-    printf "%s,%d,%d,%.3f\n", (i % 4 == 1 ? "" : "T" i), length_m, length_m * (20 - 16 * i / 299),
-      30 - 25 * i / 299
-  }
-}' > canal.csv
+awk -f "$(dirname "$0")/long_canal.awk" > canal.csv
 "$PROGRAM" table canal.csv --from -5000 --to 10000 --by 10 > table
 
 # The reference would take minutes for all of them, so it checks every hundredth column.
