@@ -1,14 +1,19 @@
 // The reference stepper, which advances one step at a time. It defines what every lag should be.
+import ./model { Run, outflow_of }
 import ./pools { Flow, FlowChange, Lag, Level, Pool, Rise, Step, Watch }
 import ./pools {
   allows_for_travel, arrival, is_in_order, is_rising, headgate_flows, outflow_at, starting_level,
 }
+
+part proofs/reference
 
 must not panic
 
 // Returns the lag at the downstream end of each pool. No pool affects those above it, so each can
 // be run to the horizon before the next.
 pub fn lags(chain: [Pool], change: FlowChange, watch: Watch) -> List<Lag> {
+  spec run = Run { chain, size: change.abs() }
+  claim result == run.lags(watch)
   claim result.size == chain.size
   claim is_in_order(result)
   claim allows_for_travel(result, chain)
@@ -17,7 +22,10 @@ pub fn lags(chain: [Pool], change: FlowChange, watch: Watch) -> List<Lag> {
   }
 
   var found = List<Lag>(), flows = headgate_flows(change)
-  for pool in chain {
+  proof headgate_history(run, change, watch.horizon)
+  for at, pool in chain {
+    invariant is_history(flows, run, at, watch.horizon)
+    invariant every above in 0..at { found[above] == run.lag(above, watch) }
     invariant every rise in flows { rise.flow <= change.abs() }
 
     // Any flow that's enough to arrive here has already arrived at every check above.
@@ -27,7 +35,11 @@ pub fn lags(chain: [Pool], change: FlowChange, watch: Watch) -> List<Lag> {
       }
     }
 
+    spec inflows = flows
     flows = route(pool, flows, watch.horizon)
+    proof route_follows_model(run, at, inflows, watch.horizon, watch.horizon)
+    prove is_history(flows, run, at + 1, watch.horizon)
+    proof arrival_is_lag(run, at, flows, watch)
     found.push(arrival(flows, watch.threshold))
   }
 
