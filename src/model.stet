@@ -1,6 +1,9 @@
 // README.md's model as equations, for proofs alone. Every stepper is proved to give these lags, so
 // a rule that's proved here holds of them all.
-import ./pools { DrainRate, Flow, Lag, Pool, Watch, one }
+import ./pools { DrainRate, Flow, Lag, Pool, Threshold, Watch }
+import ./pools { arrives_in_time, is_never_later, longest_passage, one }
+
+part proofs/arrivals
 
 // A change of one size, on its way down a canal. Check 0 is the headgate, and pool n lies between
 // checks n and n + 1.

@@ -107,6 +107,26 @@ pub spec fn allows_for_travel(lags: [Lag], chain: [Pool]) -> Bool {
   }
 }
 
+// Every pool passes a change on within its crossing time and a few of its time constants, one for
+// each bit of the threshold. So a lag is only missing if the horizon is sooner than that.
+pub spec fn arrives_in_time(lags: [Lag], chain: [Pool], watch: Watch) -> Bool {
+  lags.size == chain.size and every i in 0..lags.size {
+    latest = longest_passage(chain[..i + 1], watch.threshold)
+    if lags[i] is some(step) { step <= latest } else { watch.horizon < latest }
+  }
+}
+
+pub spec fn longest_passage(chain: [Pool], threshold: Threshold) -> Int {
+  chain.sum(pool => pool.travel_steps + threshold.bit_width() * one.ceil_div(pool.drain_rate))
+}
+
+// Wherever the other change has arrived, this one has too, and no later.
+pub spec fn is_never_later(lags: [Lag], other: [Lag]) -> Bool {
+  lags.size == other.size and every i in 0..lags.size {
+    if other[i] is some(later) { lags[i] is some(sooner) and sooner <= later }
+  }
+}
+
 // The model is linear, so a fall in flow is the mirror image of a rise, and has the same lags.
 pub fn headgate_flows(change: FlowChange) -> List<Rise> { [Rise { step: 0, flow: change.abs() }] }
 

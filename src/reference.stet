@@ -2,7 +2,8 @@
 import ./model { Run, outflow_of }
 import ./pools { Flow, FlowChange, Lag, Level, Pool, Rise, Step, Watch }
 import ./pools {
-  allows_for_travel, arrival, is_in_order, is_rising, headgate_flows, outflow_at, starting_level,
+  allows_for_travel, arrival, arrives_in_time, headgate_flows, is_in_order, is_never_later,
+  is_rising, outflow_at, starting_level,
 }
 
 part proofs/reference
@@ -20,6 +21,8 @@ pub fn lags(chain: [Pool], change: FlowChange, watch: Watch) -> List<Lag> {
   claim if change.abs() < watch.threshold {
     every lag in result { lag is none }
   }
+
+  claim if change.abs() >= watch.threshold { arrives_in_time(result, chain, watch) }
 
   var found = List<Lag>(), flows = headgate_flows(change)
   proof headgate_history(run, change, watch.horizon)
@@ -43,7 +46,25 @@ pub fn lags(chain: [Pool], change: FlowChange, watch: Watch) -> List<Lag> {
     found.push(arrival(flows, watch.threshold))
   }
 
+  proof if run.size < watch.threshold {
+    run.never_arrives(watch)
+  } else {
+    run.always_arrives(watch)
+  }
+
   found
+}
+
+pub proof fn bigger_change_is_never_later(
+  chain: [Pool],
+  bigger: FlowChange,
+  smaller: FlowChange,
+  watch: Watch,
+) {
+  require bigger.abs() >= smaller.abs()
+  claim is_never_later(lags(chain, bigger, watch), lags(chain, smaller, watch))
+
+  model.bigger_is_never_later(chain, bigger.abs(), smaller.abs(), watch)
 }
 
 // Given the flow into a pool, returns the flow over its check, as far as the horizon.
