@@ -6,6 +6,7 @@
 import masks
 import cpu/simd512
 import ./batch_pool { BatchPool }
+import ./gauge { Gauge }
 import ./ladder { Ladder, max_size }
 import ./pools { Flow, PackedLag, Pool, Step, Watch, no_arrival, one, pack }
 import ./reference
@@ -51,7 +52,7 @@ pub fn find_lags(chain: [Pool], sizes: [Flow], watch: Watch, edit found: [Packed
   if sizes.any(size => size < watch.threshold or size > max_size) { return false }
   reaches = reaches_within(chain, watch.horizon) else return false
   found.fill(no_arrival)
-  if not reaches.is_empty() { route(reaches, sizes, watch, edit found) }
+  if not reaches.is_empty() { route(reaches, sizes, watch, edit found, proof_only(chain)) }
   true
 }
 
@@ -66,7 +67,13 @@ fn reaches_within(chain: [Pool], horizon: Step) -> List<Reach>? {
   reaches
 }
 
-simd fn route(reaches: [Reach], sizes: [Flow], watch: Watch, edit found: [PackedLag]) {
+simd fn route(
+  reaches: [Reach],
+  sizes: [Flow],
+  watch: Watch,
+  edit found: [PackedLag],
+  chain: ProofOnly<[Pool]>,
+) {
   simd512.enable()
   pool_count = found.size / sizes.size
   threshold = i16(watch.threshold)
@@ -90,16 +97,19 @@ simd fn route(reaches: [Reach], sizes: [Flow], watch: Watch, edit found: [Packed
         moving.push_back(BatchPool.new(reaches[at].ladder, [0; lanes]))
       }
 
+      spec inflow = Gauge { chain, sizes: headgate, check: at, start }
       edit pool = moving[at - first]
       for l in 0..lanes { before[l] -= pool.excess[l] }
-      pool.advance(edit rises)
+      pool.advance(edit rises, proof_only(inflow))
       for l in 0..lanes { after[l] -= pool.excess[l] }
 
       var arrivals = masks.bitmask_x64(l => (before[l] < threshold) & (after[l] >= threshold))
       while arrivals != 0 {
         lane = masks.first_set_bit(arrivals)
         arrivals = masks.clear_first_set_bit(arrivals)
-        lag = start + rises.step_of(lane, threshold - before[lane]) + reaches[at].delay
+        lag = start
+          + rises.step_of(lane, threshold - before[lane], proof_only(inflow.below()))
+          + reaches[at].delay
         if lane < sizes.size and lag <= watch.horizon { found[lane * pool_count + at] = pack(lag) }
       }
     }

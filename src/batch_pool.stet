@@ -4,6 +4,7 @@
 // in one. The other steps of a stride are quiet, so all of it takes one pass, whatever its length.
 // Only where a flow rises by more than 1 L/s in a step does the pool go a step at a time.
 import cpu/simd512
+import ./gauge { Gauge }
 import ./ladder { Ladder, max_spacing }
 import ./rises { Form, Rises, Steps, not_yet, slice_steps }
 import ./rows { Row, any_negative, highest, lanes, lowest, quotient }
@@ -47,7 +48,7 @@ pub fn BatchPool.new(ladder: Ladder, inflow: Row) -> BatchPool {
 pub fn BatchPool.is_settled(self) -> Bool { @peak == 0 }
 
 // Runs the pool for a slice, and replaces its inflow's rises with its outflow's.
-pub fn BatchPool.advance(edit self, edit rises: Rises) {
+pub fn BatchPool.advance(edit self, edit rises: Rises, gauge: ProofOnly<Gauge>) {
   if rises.form is :steady {
     if @is_settled() { return }
     rises.rows[1] = [not_yet; lanes]
@@ -68,12 +69,12 @@ pub fn BatchPool.advance(edit self, edit rises: Rises) {
       stride = longest_stride[stride - 1]
     }
 
-    rises.times_to_counts(inflow_stride)
+    rises.times_to_counts(inflow_stride, gauge)
   }
 
   match @take_steps(edit rises.rows[1..]) {
     0 => rises.form = :steady
-    1 => rises.counts_to_times()
+    1 => rises.counts_to_times(proof_only(gauge.below()))
     else => {}
   }
 }

@@ -1,6 +1,11 @@
 import ./pools { Pool, Rise, one }
 import ./reference
 
+// Only proofs read a gauge, and these tests' inflows are made up, so any will do.
+fn any_gauge() -> ProofOnly<Gauge> {
+  proof_only(Gauge { chain: [], sizes: [0; lanes], check: 0, start: 0 })
+}
+
 fn empty_pool(drain_rate: Int) -> BatchPool {
   BatchPool.new(Ladder.of(drain_rate) else panic("the pool is quick enough"), [0; lanes])
 }
@@ -22,10 +27,10 @@ fn expect_reference_outflow(drain_rate: Int, rise_at: fn(Int) -> Int) {
     }
 
     rises.form = if most == 0 { :steady } else { :counts }
-    if most == 1 { rises.counts_to_times() }
-    pool.advance(edit rises)
+    if most == 1 { rises.counts_to_times(any_gauge()) }
+    pool.advance(edit rises, any_gauge())
     for rise in 1..=inflow - pool.excess[lane] - outflow {
-      step = start + rises.step_of(lane, rise) + 1
+      step = start + rises.step_of(lane, rise, any_gauge()) + 1
       if outflows.last()?.step == step { _ = outflows.pop() }
       outflow += 1
       outflows.push(Rise { step, flow: outflow })

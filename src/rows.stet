@@ -1,5 +1,7 @@
 // A row has a number for each change in a batch, and is worked on as a vector.
 
+must not panic
+
 pub const lanes = 64
 pub type Row = [i16; lanes]
 
@@ -7,10 +9,12 @@ const half = lanes / 2
 
 pub inline fn highest(row: Row) -> i16 {
   claim every l in 0..lanes { row[l] <= result }
+  claim any l in 0..lanes { row[l] == result }
 
   var most = row[0]
   for l in 0..lanes {
     invariant every k in 0..l { row[k] <= most }
+    invariant any k in 0..lanes { row[k] == most }
 
     most = max(most, row[l])
   }
@@ -19,19 +23,34 @@ pub inline fn highest(row: Row) -> i16 {
 }
 
 pub inline fn lowest(row: Row) -> i16 {
+  claim every l in 0..lanes { result <= row[l] }
+  claim any l in 0..lanes { row[l] == result }
+
   var least = row[0]
-  for l in 0..lanes { least = min(least, row[l]) }
+  for l in 0..lanes {
+    invariant every k in 0..l { least <= row[k] }
+    invariant any k in 0..lanes { row[k] == least }
+
+    least = min(least, row[l])
+  }
+
   least
 }
 
 // `row.any` would test the lanes one at a time. Folding the row in half saves joining two masks.
 pub inline fn any_negative(row: Row) -> Bool {
   claim result or every l in 0..lanes { row[l] >= 0 }
+  claim if result {
+    any l in 0..lanes { row[l] < 0 }
+  }
 
   var found = false
   for l in 0..half {
     invariant found or every k in 0..l { row[k] >= 0 }
     invariant found or every k in half..half + l { row[k] >= 0 }
+    invariant if found {
+      any k in 0..lanes { row[k] < 0 }
+    }
 
     found |= min(row[l], row[half + l]) < 0
   }
@@ -43,12 +62,21 @@ pub inline fn any_negative(row: Row) -> Bool {
 // of the quotient is shifted in below the remainder.
 pub inline fn quotient<bits>(dividend: i16, divisor: i16) -> i16 {
   require 0 <= dividend < Int(divisor) << bits <= i16.max_value()
+  claim result == dividend / divisor
 
   step = (u16(divisor) << bits) - 1
   var rest = u16(dividend)
-  for _ in 0..bits {
+  spec var so_far = 0
+  spec var remainder = Int(dividend)
+  for done in 0..bits {
     invariant rest <= step
+    invariant 0 <= so_far < 1 << done and 0 <= remainder < Int(divisor) << (bits - done)
+    invariant dividend == so_far * (Int(divisor) << (bits - done)) + remainder
+    invariant rest == (remainder << done) + so_far
 
+    spec less = Int(divisor) << (bits - done - 1)
+    spec so_far = 2 * so_far + Int(remainder >= less)
+    spec remainder -= if remainder >= less { less } else { 0 }
     rest = less_if_possible(rest + rest, step)
   }
 

@@ -1,0 +1,106 @@
+// The model as a batch sees it, for proofs alone. Code passes a Gauge to say which flows its rows
+// stand for, and that costs nothing when it runs.
+import ./model { Run, outflow_of }
+import ./pools { DrainRate, Pool }
+import ./rows { Row, lanes }
+
+// One check in one slice of time, with a size of change for each lane. The slice's steps count from
+// `start` on the check's own clock, and step -1 is the last of the slice before.
+pub spec data Gauge { chain: List<Pool>, sizes: Row, check: Int, start: Int }
+  where 0 <= check <= chain.size and start >= 0 and every l in 0..lanes { sizes[l] >= 0 }
+
+// How far a check's clock is set back, which is the least time that a change needs to pass it.
+pub spec fn delay_at(chain: [Pool], check: Int) -> Int {
+  opaque
+
+  require 0 <= check <= chain.size
+  claim result >= check
+
+  if check == 0 {
+    0
+  } else {
+    delay_at(chain, check - 1) + chain[check - 1].travel_steps + 1
+  }
+}
+
+pub spec fn Gauge.run(self, lane: Int) -> Run {
+  require 0 <= lane < lanes
+
+  Run { chain: @chain, size: @sizes[lane] }
+}
+
+pub spec fn Gauge.has_pool(self) -> Bool { @check < @chain.size }
+
+pub spec fn Gauge.drain_rate(self) -> DrainRate {
+  require @has_pool()
+
+  @chain[@check].drain_rate
+}
+
+// The check at the other end of the pool below this one.
+pub spec fn Gauge.below(self) -> Gauge {
+  require @has_pool()
+
+  Gauge { ..self, check: @check + 1 }
+}
+
+// A batch starts with the headgate already moved.
+pub spec fn Gauge.flow(self, lane: Int, step: Int) -> Int {
+  opaque
+
+  require 0 <= lane < lanes
+  claim 0 <= result <= @sizes[lane]
+
+  if @check == 0 { return @sizes[lane] }
+  time = @start + step + delay_at(@chain, @check)
+  @run(lane).rises_in_step(@check, time)
+  @run(lane).flow(@check, time)
+}
+
+// What the pool below holds, once it has taken in a step's flow.
+pub spec fn Gauge.litres(self, lane: Int, step: Int) -> Int {
+  opaque
+
+  require 0 <= lane < lanes, @has_pool()
+
+  @run(lane).litres(@check, @start + step + delay_at(@chain, @check + 1))
+}
+
+pub proof fn Gauge.never_falls(self, lane: Int, sooner: Int, later: Int) {
+  require 0 <= lane < lanes, sooner <= later
+  claim @flow(lane, sooner) <= @flow(lane, later)
+
+  shift = @start + delay_at(@chain, @check)
+  @run(lane).never_falls(@check, shift + sooner, shift + later)
+  unfold @flow(lane, sooner)
+  unfold @flow(lane, later)
+}
+
+pub proof fn Gauge.drains(self, lane: Int, step: Int) {
+  require 0 <= lane < lanes, @has_pool()
+  claim @below().flow(lane, step) == outflow_of(@litres(lane, step), @drain_rate())
+  claim @below().flow(lane, step) <= @flow(lane, step)
+
+  time = @start + step + delay_at(@chain, @check + 1)
+  unfold delay_at(@chain, @check + 1)
+  unfold @flow(lane, step)
+  unfold @below().flow(lane, step)
+  unfold @litres(lane, step)
+  unfold @run(lane).flow(@check + 1, time)
+  @run(lane).rises_in_step(@check + 1, time)
+}
+
+// On these clocks, crossing a pool takes no time.
+pub proof fn Gauge.fills(self, lane: Int, step: Int) {
+  require 0 <= lane < lanes, @has_pool(), step >= 0
+  claim @litres(lane, step)
+    == @litres(lane, step - 1) + @flow(lane, step) - @below().flow(lane, step - 1)
+
+  unfold delay_at(@chain, @check + 1)
+  unfold @flow(lane, step)
+  unfold @below().flow(lane, step - 1)
+  unfold @litres(lane, step)
+  unfold @litres(lane, step - 1)
+  unfold @run(lane).litres(@check, @start + step + delay_at(@chain, @check + 1))
+  unfold @run(lane).flow(@check, @start + step + delay_at(@chain, @check))
+}
