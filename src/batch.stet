@@ -84,7 +84,13 @@ simd fn route(
 
   // The pools above `first` have settled for good, and those below the moving ones are untouched.
   var moving = Deque<BatchPool>(), first: Size = 0, end = reaches.size, rises = Rises.new()
-  moving.push_back(BatchPool.new(reaches[0].ladder, headgate))
+  moving.push_back(
+    BatchPool.new(
+      reaches[0].ladder,
+      headgate,
+      proof_only(Gauge { chain, sizes: headgate, check: 0, start: 0 }),
+    )
+  )
   for start in 0..watch.horizon by slice_steps {
     while end > 0 and start + reaches[end - 1].delay > watch.horizon { end -= 1 }
 
@@ -92,12 +98,12 @@ simd fn route(
     var before = copy headgate, after = copy headgate
     rises.form = :steady
     for at in first..end {
+      spec inflow = Gauge { chain, sizes: headgate, check: at, start }
       if at - first == moving.size {
         if rises.form is :steady { break }
-        moving.push_back(BatchPool.new(reaches[at].ladder, [0; lanes]))
+        moving.push_back(BatchPool.new(reaches[at].ladder, [0; lanes], proof_only(inflow)))
       }
 
-      spec inflow = Gauge { chain, sizes: headgate, check: at, start }
       edit pool = moving[at - first]
       for l in 0..lanes { before[l] -= pool.excess[l] }
       pool.advance(edit rises, proof_only(inflow))

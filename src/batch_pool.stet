@@ -5,16 +5,38 @@
 // Only where a flow rises by more than 1 L/s in a step does the pool go a step at a time.
 import cpu/simd512
 import ./gauge { Gauge }
-import ./ladder { Ladder, max_spacing }
+import ./ladder { Ladder, max_size, max_spacing }
 import ./rises { Form, Rises, Steps, not_yet, slice_steps }
+import ./rises {
+  are_apart, has_counts, has_form, has_times, is_intact, is_steady, is_stride, rise_in,
+}
 import ./rows { Row, any_negative, highest, lanes, lowest, quotient }
 
+part proofs/strides
+
+must not panic
+
 // For each limit, the longest stride that's within it and divides a slice, or 0 if there's none.
-const longest_stride: List<u16> = List.filled_by(slice_steps + 1, limit => {
+const longest_strides: List<u16> = List.filled_by(slice_steps + 1, limit => {
   var stride = limit
   while stride > 0 and slice_steps % stride != 0 { stride -= 1 }
   u16(stride)
 })
+
+const are_strides_valid: Bool = longest_strides.size == slice_steps + 1
+  and every limit in 0..slice_steps + 1 { is_stride_within(longest_strides[limit], limit) }
+
+fn is_stride_within(stride: Int, limit: Int) -> Bool {
+  0 <= stride <= limit and (stride == 0 or slice_steps % stride == 0)
+}
+
+inline fn longest_stride(limit: Int) -> Int {
+  require 0 <= limit <= slice_steps
+  claim is_stride_within(result, limit)
+
+  prove are_strides_valid
+  longest_strides[limit]
+}
 
 // A slow pool's strides are shortened so that it plans to gain no more than this in one, in litres.
 // Its sums then fit in 16 bits, even if its excess grows in every stride and the stride's length is
@@ -32,9 +54,39 @@ pub type BatchPool {
   peak: i16,                 // The most excess in any lane.
 } where every l in 0..lanes { 0 <= room[l] <= max_room and 0 <= excess[l] <= peak }
 
-pub fn BatchPool.new(ladder: Ladder, inflow: Row) -> BatchPool {
-  require every l in 0..lanes { inflow[l] >= 0 }
+// As a step begins, this is the model's pool below a gauge.
+pub spec fn BatchPool.is_at(self, gauge: Gauge, step: Int) -> Bool {
+  gauge.has_pool() and @ladder.fits(gauge.drain_rate()) and every l in 0..lanes {
+    is_lane_at(@ladder, gauge, l, step, @room[l], @spare[l], @excess[l])
+  }
+}
 
+spec fn is_lane_at(
+  ladder: Ladder,
+  gauge: Gauge,
+  lane: Int,
+  step: Int,
+  room: Int,
+  spare: Int,
+  excess: Int,
+) -> Bool {
+  require 0 <= lane < lanes, gauge.has_pool()
+
+  outflow = gauge.below().flow(lane, step - 1)
+  room == ladder.rung_above(outflow) - 1 - gauge.litres(lane, step - 1)
+    and spare == ladder.spare_above(outflow)
+    and excess == gauge.flow(lane, step - 1) - outflow
+}
+
+pub fn BatchPool.new(ladder: Ladder, inflow: Row, gauge: ProofOnly<Gauge>) -> BatchPool {
+  require every l in 0..lanes { inflow[l] >= 0 }
+  proved require gauge.has_pool() and ladder.fits(gauge.drain_rate())
+  proved require every l in 0..lanes { gauge.flow(l, -1) == inflow[l] and gauge.litres(l, -1) == 0 }
+  claim result.is_at(gauge, 0)
+
+  prove every l in 0..lanes { gauge.below().flow(l, -1) == 0 } by { gauge.drains(l, -1) }
+  proof unfold ladder.rung_above(0)
+  proof unfold ladder.spare_above(0)
   BatchPool {
     ladder,
     room: [ladder.first_rung - 1; lanes],
@@ -49,31 +101,50 @@ pub fn BatchPool.is_settled(self) -> Bool { @peak == 0 }
 
 // Runs the pool for a slice, and replaces its inflow's rises with its outflow's.
 pub fn BatchPool.advance(edit self, edit rises: Rises, gauge: ProofOnly<Gauge>) {
+  proved require @is_at(gauge, 0), rises.are_of(gauge)
+  claim @is_at(gauge, slice_steps), rises.are_of(gauge.below())
+
   if rises.form is :steady {
-    if @is_settled() { return }
+    if @is_settled() {
+      proof stays_settled(self, gauge)
+      return
+    }
+
     rises.rows[1] = [not_yet; lanes]
     rises.form = :times(slice_steps, slice_steps)
+    proof steady_as_times(rises.rows, gauge)
   }
 
   if rises.form is :times(inflow_stride, inflow_gap) {
     // The outflow rises about once in spacing / excess steps. If that's too hopeful, try again.
     outflow_gap = min(Int(@ladder.spacing), planned_gain) / max(@peak, 1)
-    var stride = Int(longest_stride[min(inflow_gap, outflow_gap)])
+    var stride = longest_stride(min(inflow_gap, outflow_gap))
+    spec untouched = self
+    spec inflow = rises
     while stride > 0 {
-      if @take_strides(rises.rows, inflow_stride, edit rises.scratch, stride) is some(form) {
+      invariant self == untouched, rises.rows == inflow.rows, rises.form == inflow.form
+      invariant is_intact(rises.scratch)
+      invariant is_stride_within(stride, min(inflow_gap, outflow_gap))
+      decreases stride
+
+      proof mul_monotonic(stride, outflow_gap, max(@peak, 1))
+      if @take_strides(rises.rows, inflow_stride, edit rises.scratch, stride, gauge) is some(form) {
         swap(edit rises.rows, edit rises.scratch)
         rises.form = form
         return
       }
 
-      stride = longest_stride[stride - 1]
+      stride = longest_stride(stride - 1)
     }
 
     rises.times_to_counts(inflow_stride, gauge)
   }
 
-  match @take_steps(edit rises.rows[1..]) {
-    0 => rises.form = :steady
+  match @take_steps(edit rises.rows[1..], gauge) {
+    0 => {
+      proof no_counts_is_steady(rises.rows[1..], gauge.below(), slice_steps)
+      rises.form = :steady
+    }
     1 => rises.counts_to_times(proof_only(gauge.below()))
     else => {}
   }
@@ -87,18 +158,31 @@ fn BatchPool.take_strides(
   inflow_stride: Steps,
   edit outflow: [Row],
   stride: Steps,
+  gauge: ProofOnly<Gauge>,
 ) -> Form? {
+  proved require stride * @peak <= planned_gain
+  proved require @is_at(gauge, 0), is_intact(outflow), slice_steps % stride == 0
+  proved require has_times(inflow, gauge, inflow_stride, stride)
+  claim is_intact(outflow)
+  claim if result is some(form) {
+    @is_at(gauge, slice_steps) and has_form(outflow, form, gauge.below())
+  } else {
+    self == old self
+  }
+
+  proof gain_fits(@peak, stride)
+  prove (stride - 1).bit_width() <= 10
   match (stride - 1).bit_width() {
-    0 | 1 => @take_strides_of<1>(inflow, inflow_stride, edit outflow, stride)
-    2 => @take_strides_of<2>(inflow, inflow_stride, edit outflow, stride)
-    3 => @take_strides_of<3>(inflow, inflow_stride, edit outflow, stride)
-    4 => @take_strides_of<4>(inflow, inflow_stride, edit outflow, stride)
-    5 => @take_strides_of<5>(inflow, inflow_stride, edit outflow, stride)
-    6 => @take_strides_of<6>(inflow, inflow_stride, edit outflow, stride)
-    7 => @take_strides_of<7>(inflow, inflow_stride, edit outflow, stride)
-    8 => @take_strides_of<8>(inflow, inflow_stride, edit outflow, stride)
-    9 => @take_strides_of<9>(inflow, inflow_stride, edit outflow, stride)
-    else => @take_strides_of<10>(inflow, inflow_stride, edit outflow, stride)
+    0 | 1 => @take_strides_of<1>(inflow, inflow_stride, edit outflow, stride, gauge)
+    2 => @take_strides_of<2>(inflow, inflow_stride, edit outflow, stride, gauge)
+    3 => @take_strides_of<3>(inflow, inflow_stride, edit outflow, stride, gauge)
+    4 => @take_strides_of<4>(inflow, inflow_stride, edit outflow, stride, gauge)
+    5 => @take_strides_of<5>(inflow, inflow_stride, edit outflow, stride, gauge)
+    6 => @take_strides_of<6>(inflow, inflow_stride, edit outflow, stride, gauge)
+    7 => @take_strides_of<7>(inflow, inflow_stride, edit outflow, stride, gauge)
+    8 => @take_strides_of<8>(inflow, inflow_stride, edit outflow, stride, gauge)
+    9 => @take_strides_of<9>(inflow, inflow_stride, edit outflow, stride, gauge)
+    else => @take_strides_of<10>(inflow, inflow_stride, edit outflow, stride, gauge)
   }
 }
 
@@ -111,8 +195,17 @@ simd fn BatchPool.take_strides_of<bits>(
   inflow_stride: Steps,
   edit outflow: [Row],
   stride: Steps,
+  gauge: ProofOnly<Gauge>,
 ) -> Form? {
   require stride <= 1 << bits, (@peak + slice_steps / stride) << bits <= max_gain
+  proved require @is_at(gauge, 0), is_intact(outflow), slice_steps % stride == 0
+  proved require has_times(inflow, gauge, inflow_stride, stride)
+  claim is_intact(outflow)
+  claim if result is some(form) {
+    @is_at(gauge, slice_steps) and has_form(outflow, form, gauge.below())
+  } else {
+    self == old self
+  }
 
   simd512.enable()
   Ladder { spacing, part, period, .. } = @ladder
@@ -123,6 +216,13 @@ simd fn BatchPool.take_strides_of<bits>(
     invariant every k in 0..lanes { 0 <= room[k] <= max_room }
     invariant every k in 0..lanes { 0 <= excess[k] <= @peak + done }
     invariant every k in 0..lanes { not_yet <= latest[k] }
+    invariant every k in 0..lanes { latest[k] < done * stride and 1 <= gap[k] <= slice_steps }
+    invariant every k in 0..lanes {
+      is_lane_at(@ladder, gauge, k, done * stride, room[k], spare[k], excess[k])
+    }
+
+    invariant is_intact(outflow) and outflow[done] == latest
+    invariant has_strides(outflow, gauge.below(), stride, done, gap)
 
     // The inflow's row for this stride's last step may look past it, and then the one before can't.
     start = i16(done * stride)
@@ -131,6 +231,9 @@ simd fn BatchPool.take_strides_of<bits>(
     earlier = inflow[at]
     later = inflow[at + 1]
 
+    spec first = Lanes { room, spare, excess, latest, gap }
+    spec pass = Pass { ladder: @ladder, start, stride, earlier, later }
+
     // Take in the whole stride's water. If that reaches a rung, find the step in which it did.
     var newest = latest
     for l in 0..lanes {
@@ -138,6 +241,7 @@ simd fn BatchPool.take_strides_of<bits>(
       invariant every k in 0..lanes { 0 <= excess[k] <= @peak + done + Int(k < l) }
       invariant every k in 0..lanes { not_yet <= newest[k] }
       invariant every k in 0..l { can_climb(room[k], excess[k], newest[k] - start, 1 << bits) }
+      invariant Lanes { room, spare, excess, latest: newest, gap }.is_filled_to(l, first, pass)
 
       wait = min(steps_until(later[l], start), steps_until(earlier[l], start))
       has_rise = wait < u16(width)
@@ -153,6 +257,7 @@ simd fn BatchPool.take_strides_of<bits>(
       rate = if rises_first { excess[l] + 1 } else { excess[l] }
       newest[l] = if left < 0 { start + quotient<bits>(litres, rate) } else { latest[l] }
       (room[l], excess[l]) = (left, raised)
+      proof unfold first.at(l).filled(pass.wait(l), start, stride)
     }
 
     // Where a rung was reached, aim at the next, and let out a litre more in each remaining step.
@@ -160,7 +265,9 @@ simd fn BatchPool.take_strides_of<bits>(
       invariant every k in 0..lanes { room[k] <= max_room }
       invariant every k in 0..lanes { 0 <= excess[k] <= @peak + done + 1 }
       invariant every k in l..lanes { can_climb(room[k], excess[k], newest[k] - start, 1 << bits) }
+      invariant Lanes { room, spare, excess, latest: newest, gap }.is_aimed_to(l, first, pass)
 
+      proof unfold first.at(l).filled(pass.wait(l), start, stride).aimed(@ladder, latest[l], end)
       climbs = room[l] < 0
       is_longer = climbs & (spare[l] < part)
       longer = if is_longer { room[l] + 1 } else { room[l] }
@@ -178,10 +285,15 @@ simd fn BatchPool.take_strides_of<bits>(
     }
 
     if any_negative(room) { return none }
+    spec last = Lanes { room, spare, excess, latest: newest, gap }
+    proof pass_is_right(gauge, inflow, inflow_stride, pass, first, last)
+    spec so_far = outflow
     latest = newest
     outflow[done + 1] = latest
+    proof one_more_stride(so_far, outflow, gauge.below(), stride, done, first.gap, gap)
   }
 
+  proof all_strides(outflow, gauge.below(), stride, gap)
   (@room, @excess, @spare, @peak) = (room, excess, spare, highest(excess))
   if highest(latest) < 0 { :steady } else { :times(stride, lowest(gap)) }
 }
@@ -195,29 +307,81 @@ spec fn can_climb(room: Int, excess: Int, steps: Int, most_steps: Int) -> Bool {
 }
 
 // Takes a step for each row of counts. Returns the most that any outflow rose in one.
-simd fn BatchPool.take_steps(edit self, edit counts: [Row]) -> Int {
+simd fn BatchPool.take_steps(edit self, edit counts: [Row], gauge: ProofOnly<Gauge>) -> Int {
+  proved require @is_at(gauge, 0), has_counts(counts, gauge)
+  claim @is_at(gauge, counts.size), has_counts(counts, gauge.below())
+  claim every row in counts {
+    every l in 0..lanes { row[l] <= result }
+  }
+
   simd512.enable()
   Ladder { spacing, part, period, .. } = @ladder
   var room = @room, excess = @excess, spare = @spare, most: Row = [0; lanes]
-  for edit row in counts {
+  spec below = gauge.below()
+  for step, edit row in counts {
+    invariant every k in 0..lanes { 0 <= room[k] <= max_room and 0 <= excess[k] }
+    invariant every k in 0..lanes {
+      is_lane_at(@ladder, gauge, k, step, room[k], spare[k], excess[k])
+    }
+
+    invariant every i in step..counts.size { counts[i] == (old counts)[i] }
+    invariant every i in 0..step {
+      every k in 0..lanes { counts[i][k] == rise_in(below, k, i) <= most[k] }
+    }
+
+    spec first_room = room
+    spec first_excess = excess
+    spec first_most = most
     for l in 0..lanes {
+      invariant every k in l..lanes { room[k] == first_room[k] and excess[k] == first_excess[k] }
+      invariant every k in 0..l { excess[k] == gauge.flow(k, step) - below.flow(k, step - 1) }
+      invariant every k in 0..l { is_climbing(@ladder, gauge, k, step, room[k], spare[k], 0) }
+
+      proof starts_step(@ladder, gauge, l, step, room[l], spare[l], excess[l])
       excess[l] += row[l]
       room[l] -= excess[l]
     }
 
     var count: Row = [0; lanes]
+    spec var passes = 0
     while any_negative(room) {
+      invariant every k in 0..lanes {
+        is_climbing(@ladder, gauge, k, step, room[k], spare[k], count[k])
+      }
+
+      invariant every k in 0..lanes { room[k] >= 0 or count[k] == passes }
+      decreases max_size - passes
+
       for l in 0..lanes {
+        invariant every k in 0..lanes {
+          is_climbing(@ladder, gauge, k, step, room[k], spare[k], count[k])
+        }
+
+        invariant every k in 0..lanes { room[k] >= 0 or count[k] == passes + Int(k < l) }
+
         if room[l] < 0 {
+          proof climbs_rung(@ladder, gauge, l, step, room[l], spare[l], count[l])
           is_longer = spare[l] < part
           room[l] += spacing + i16(is_longer)
           spare[l] = if is_longer { spare[l] + (period - part) } else { spare[l] - part }
           count[l] += 1
         }
       }
+
+      spec passes += 1
     }
 
+    spec filled_excess = excess
     for l in 0..lanes {
+      invariant every k in l..lanes { excess[k] == filled_excess[k] }
+      invariant every k in 0..lanes { most[k] >= first_most[k] }
+      invariant every k in 0..l { count[k] == rise_in(below, k, step) <= most[k] }
+      invariant every k in 0..l { 0 <= room[k] <= max_room and 0 <= excess[k] }
+      invariant every k in 0..l {
+        is_lane_at(@ladder, gauge, k, step + 1, room[k], spare[k], excess[k])
+      }
+
+      proof ends_step(@ladder, gauge, l, step, room[l], spare[l], count[l])
       excess[l] -= count[l]
       most[l] = max(most[l], count[l])
     }

@@ -7,7 +7,11 @@ fn any_gauge() -> ProofOnly<Gauge> {
 }
 
 fn empty_pool(drain_rate: Int) -> BatchPool {
-  BatchPool.new(Ladder.of(drain_rate) else panic("the pool is quick enough"), [0; lanes])
+  BatchPool.new(
+    Ladder.of(drain_rate) else panic("the pool is quick enough"),
+    [0; lanes],
+    any_gauge(),
+  )
 }
 
 // Feeds the last lane for two slices, and expects every rise of its outflow to be the reference's.
@@ -64,9 +68,10 @@ test "any inflow" (tenths: u16, gap: u8, phase: u8, burst: u8?) {
 }
 
 test "a stride that's too long is turned down, and leaves the pool as it was" {
-  var pool = BatchPool.new(empty_pool(one / 100).ladder, [50; lanes]), rises = Rises.new()
+  var pool = BatchPool.new(empty_pool(one / 100).ladder, [50; lanes], any_gauge())
+  var rises = Rises.new()
   before = pool
-  expect pool.take_strides(rises.rows, slice_steps, edit rises.scratch, 4) is none
+  expect pool.take_strides(rises.rows, slice_steps, edit rises.scratch, 4, any_gauge()) is none
   expect pool == before
-  expect pool.take_strides(rises.rows, slice_steps, edit rises.scratch, 2) is not none
+  expect pool.take_strides(rises.rows, slice_steps, edit rises.scratch, 2, any_gauge()) is not none
 }

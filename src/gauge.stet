@@ -7,7 +7,7 @@ import ./rows { Row, lanes }
 // One check in one slice of time, with a size of change for each lane. The slice's steps count from
 // `start` on the check's own clock, and step -1 is the last of the slice before.
 pub spec data Gauge { chain: List<Pool>, sizes: Row, check: Int, start: Int }
-  where 0 <= check <= chain.size and start >= 0 and every l in 0..lanes { sizes[l] >= 0 }
+  where 0 <= check <= chain.size and start >= 0
 
 // How far a check's clock is set back, which is the least time that a change needs to pass it.
 pub spec fn delay_at(chain: [Pool], check: Int) -> Int {
@@ -26,7 +26,7 @@ pub spec fn delay_at(chain: [Pool], check: Int) -> Int {
 pub spec fn Gauge.run(self, lane: Int) -> Run {
   require 0 <= lane < lanes
 
-  Run { chain: @chain, size: @sizes[lane] }
+  Run { chain: @chain, size: max(@sizes[lane], 0) }
 }
 
 pub spec fn Gauge.has_pool(self) -> Bool { @check < @chain.size }
@@ -49,9 +49,9 @@ pub spec fn Gauge.flow(self, lane: Int, step: Int) -> Int {
   opaque
 
   require 0 <= lane < lanes
-  claim 0 <= result <= @sizes[lane]
+  claim 0 <= result <= @run(lane).size
 
-  if @check == 0 { return @sizes[lane] }
+  if @check == 0 { return @run(lane).size }
   time = @start + step + delay_at(@chain, @check)
   @run(lane).rises_in_step(@check, time)
   @run(lane).flow(@check, time)

@@ -55,7 +55,7 @@ pub spec fn rise_in(gauge: Gauge, lane: Int, step: Int) -> Int {
   opaque
 
   require 0 <= lane < lanes
-  claim 0 <= result <= gauge.sizes[lane]
+  claim 0 <= result <= gauge.run(lane).size
 
   gauge.never_falls(lane, step - 1, step)
   gauge.flow(lane, step) - gauge.flow(lane, step - 1)

@@ -62,6 +62,7 @@ pub inline fn any_negative(row: Row) -> Bool {
 // of the quotient is shifted in below the remainder.
 pub inline fn quotient<bits>(dividend: i16, divisor: i16) -> i16 {
   require 0 <= dividend < Int(divisor) << bits <= i16.max_value()
+  claim 0 <= result < 1 << bits
   claim result == dividend / divisor
 
   step = (u16(divisor) << bits) - 1

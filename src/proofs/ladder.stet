@@ -1,6 +1,19 @@
 // Why a ladder's rungs are exactly the model's.
 part of ladder
 
+pub proof fn Ladder.climbs_at(self, drain_rate: DrainRate, flow: Int, litres: Int) {
+  require @fits(drain_rate), 0 <= flow <= max_size
+  claim (outflow_of(litres, drain_rate) > flow) == (litres >= @rung_above(flow))
+
+  rung = @rung_above(flow)
+  unfold @fits(drain_rate)
+  if litres < rung {
+    model.outflow_follows_litres(litres, rung - 1, drain_rate)
+  } else {
+    model.outflow_follows_litres(rung, litres, drain_rate)
+  }
+}
+
 // Every multiple of 16 bits rounds up to the same whole number, for both fractions.
 spec fn rounds_up_alike(numerator: Int, denominator: Int, dividend: Int, divisor: Int) -> Bool {
   opaque
