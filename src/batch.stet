@@ -6,12 +6,16 @@
 import masks
 import cpu/simd512
 import ./batch_pool { BatchPool }
-import ./gauge { Gauge }
+import ./gauge { Gauge, delay_at }
 import ./ladder { Ladder, max_size }
-import ./pools { Flow, PackedLag, Pool, Step, Watch, no_arrival, one, pack }
-import ./reference
-import ./rises { Rises, slice_steps }
-import ./rows { lanes, lowest }
+import ./model { cell_at, column_of, has_lags, lag_in, place_of, pool_of }
+import ./pools { Flow, PackedLag, Pool, Step, Watch, no_arrival, one, pack, unpack }
+import ./rises { Rises, is_intact, is_steady, slice_steps }
+import ./rows { Row, lanes, lowest }
+
+part proofs/slices
+
+must not panic
 
 // A pool whose check a change can pass by the horizon, and how far its clock is set back.
 data Reach { ladder: Ladder, delay: Step }
@@ -44,21 +48,27 @@ pub fn is_worthwhile(chain: [Pool], sizes: [Flow]) -> Bool {
 // lane.
 pub fn find_lags(chain: [Pool], sizes: [Flow], watch: Watch, edit found: [PackedLag]) -> Bool {
   require found.size == sizes.size * chain.size
-  tested claim if result {
-    found == sizes.flat_map(size => reference.lags(chain, size, watch).map(lag => pack(lag)))
-  }
+  claim if result { has_lags(found, chain, sizes, watch) }
+  claim terminates
 
   if sizes.is_empty() or sizes.size > lanes { return false }
   if sizes.any(size => size < watch.threshold or size > max_size) { return false }
   reaches = reaches_within(chain, watch.horizon) else return false
   found.fill(no_arrival)
-  if not reaches.is_empty() { route(reaches, sizes, watch, edit found, proof_only(chain)) }
+  route(reaches, sizes, watch, edit found, proof_only(chain))
   true
 }
 
 fn reaches_within(chain: [Pool], horizon: Step) -> List<Reach>? {
+  claim if result is some(within) { are_reaches(within, chain, horizon) }
+
   var reaches = List<Reach>(), delay = 0
-  for pool in chain {
+  proof unfold delay_at(chain, 0)
+  for at, pool in chain {
+    invariant reaches.size == at, delay == delay_at(chain, at), delay <= horizon
+    invariant every above in 0..at { reaches[above].is_of(chain, above) }
+
+    proof unfold delay_at(chain, at + 1)
     delay += pool.travel_steps + 1
     if delay > horizon { break }
     reaches.push(Reach { ladder: try Ladder.of(pool.drain_rate), delay })
@@ -74,56 +84,156 @@ simd fn route(
   edit found: [PackedLag],
   chain: ProofOnly<[Pool]>,
 ) {
+  proved require 1 <= sizes.size <= lanes,
+    every size in sizes { watch.threshold <= size <= max_size }
+  proved require are_reaches(reaches, chain, watch.horizon)
+  proved require found.size == sizes.size * chain.size, every lag in found { lag == no_arrival }
+  claim has_lags(found, chain, sizes, watch)
+
   simd512.enable()
+  prove watch.threshold <= sizes[0] <= max_size
   pool_count = found.size / sizes.size
   threshold = i16(watch.threshold)
 
   // Any lanes that are left over repeat the last size.
   var headgate = [i16(sizes[sizes.size - 1]); lanes]
-  for l, size in sizes { headgate[l] = i16(size) }
+  for l, size in sizes {
+    invariant every k in 0..lanes {
+      headgate[k] >= threshold and (k >= l or headgate[k] == sizes[k])
+    }
+
+    headgate[l] = i16(size)
+  }
+
+  spec batch = Batch { chain, sizes, headgate, watch }
+  proof batch.begins(found)
+  if reaches.is_empty() {
+    proof batch.is_finished(found, 0, 0)
+    return
+  }
 
   // The pools above `first` have settled for good, and those below the moving ones are untouched.
   var moving = Deque<BatchPool>(), first: Size = 0, end = reaches.size, rises = Rises.new()
-  moving.push_back(
-    BatchPool.new(
-      reaches[0].ladder,
-      headgate,
-      proof_only(Gauge { chain, sizes: headgate, check: 0, start: 0 }),
-    )
-  )
-  for start in 0..watch.horizon by slice_steps {
-    while end > 0 and start + reaches[end - 1].delay > watch.horizon { end -= 1 }
+  moving.push_back(BatchPool.new(reaches[0].ladder, headgate, proof_only(batch.gauge(0, 0))))
+  var start: Size = 0
+  loop {
+    invariant start <= watch.horizon + slice_steps, is_intact(rises.rows), is_intact(rises.scratch)
+    invariant end <= reaches.size, batch.is_too_late(end, start)
+    invariant batch.is_found_by(found, start)
+    invariant moving.size >= 1, first + moving.size <= reaches.size
+    invariant batch.is_moving(moving.items(), first, end, start)
+    decreases watch.horizon + slice_steps - start
+
+    spec last_end = end
+    while end > 0 and start + reaches[end - 1].delay > watch.horizon {
+      invariant end <= last_end, batch.is_too_late(end, start)
+
+      end -= 1
+    }
+
+    proof batch.narrows(moving.items(), first, last_end, end, start)
+    if first >= end {
+      proof batch.is_finished(found, end, start)
+      return
+    }
 
     // The flow over the latest check, at each end of the slice.
     var before = copy headgate, after = copy headgate
     rises.form = :steady
+    proof batch.starts_slice(found, first, start)
     for at in first..end {
-      spec inflow = Gauge { chain, sizes: headgate, check: at, start }
+      invariant moving.size >= 1, at <= first + moving.size <= reaches.size
+      invariant batch.has_flows(before, after, at, start), rises.are_of(batch.gauge(at, start))
+      invariant batch.is_found_above(found, at, start)
+      invariant every k in 0..min(moving.size, end - first) {
+        batch.has_pool(
+          moving[k],
+          first + k,
+          if first + k < at { start + slice_steps } else { start },
+        )
+      }
+
+      invariant first + moving.size >= end or batch.is_dry(first + moving.size, start)
+
+      spec inflow = batch.gauge(at, start)
       if at - first == moving.size {
         if rises.form is :steady { break }
+        proof batch.is_untouched(at, start)
         moving.push_back(BatchPool.new(reaches[at].ladder, [0; lanes], proof_only(inflow)))
       }
 
       edit pool = moving[at - first]
-      for l in 0..lanes { before[l] -= pool.excess[l] }
+      proof unfold batch.has_pool(pool, at, start)
+      take_excess(edit before, pool, proof_only(inflow), proof_only(0))
       pool.advance(edit rises, proof_only(inflow))
-      for l in 0..lanes { after[l] -= pool.excess[l] }
+      take_excess(edit after, pool, proof_only(inflow), proof_only(slice_steps))
+      proof pool.carries_over(inflow)
+      proof unfold batch.has_pool(pool, at, start + slice_steps)
 
+      spec so_far = found
       var arrivals = masks.bitmask_x64(l => (before[l] < threshold) & (after[l] >= threshold))
       while arrivals != 0 {
+        invariant found.size == so_far.size
+        invariant every l in 0..lanes {
+          if has_bit(arrivals, l) { before[l] < threshold <= after[l] }
+        }
+
+        invariant every cell in 0..found.size {
+          lane = column_of(cell, chain.size)
+          batch.is_right(cell, found[cell])
+            or (found[cell] == so_far[cell]
+              and not (pool_of(cell, chain.size) == at
+                and 0 <= lane < lanes
+                and before[lane] < threshold <= after[lane]
+                and not has_bit(arrivals, lane)))
+        }
+
+        decreases arrivals
+
         lane = masks.first_set_bit(arrivals)
         arrivals = masks.clear_first_set_bit(arrivals)
-        lag = start
-          + rises.step_of(lane, threshold - before[lane], proof_only(inflow.below()))
-          + reaches[at].delay
+        step = rises.step_of(lane, threshold - before[lane], proof_only(inflow.below()))
+        lag = start + step + reaches[at].delay
+        proof if lane < sizes.size { batch.arrives(so_far, lane, at, start, step) }
         if lane < sizes.size and lag <= watch.horizon { found[lane * pool_count + at] = pack(lag) }
       }
+
+      proof batch.passes_pool(so_far, found, before, after, at, start)
     }
 
-    if first >= end or lowest(after) >= threshold { return }
+    proof batch.ends_slice(found, before, after, min(first + moving.size, end), end, start)
+    start += slice_steps
+    if lowest(after) >= threshold {
+      proof batch.is_finished(found, end, start)
+      return
+    }
+
     while moving.size > 1 and moving[0].is_settled() {
+      invariant moving.size >= 1, first + moving.size <= reaches.size
+      invariant batch.is_moving(moving.items(), first, end, start)
+
+      proof batch.drops_settled(moving.items(), first, end, start)
       _ = moving.pop_front()
       first += 1
     }
+  }
+}
+
+// Turns the flow into a pool, as a step begins, into the flow out of it.
+inline fn take_excess(
+  edit flow: Row,
+  pool: BatchPool,
+  gauge: ProofOnly<Gauge>,
+  step: ProofOnly<Int>,
+) {
+  proved require pool.is_at(gauge, step), every l in 0..lanes { flow[l] == gauge.flow(l, step - 1) }
+  claim every l in 0..lanes { flow[l] == gauge.below().flow(l, step - 1) }
+
+  for l in 0..lanes {
+    invariant every k in 0..lanes {
+      flow[k] == if k < l { gauge.below().flow(k, step - 1) } else { gauge.flow(k, step - 1) }
+    }
+
+    flow[l] -= pool.excess[l]
   }
 }

@@ -99,6 +99,18 @@ pub fn BatchPool.new(ladder: Ladder, inflow: Row, gauge: ProofOnly<Gauge>) -> Ba
 // Nothing will change here until the inflow does.
 pub fn BatchPool.is_settled(self) -> Bool { @peak == 0 }
 
+pub proof fn BatchPool.carries_over(self, gauge: Gauge) {
+  require @is_at(gauge, slice_steps)
+  claim @is_at(gauge.later(slice_steps), 0)
+
+  prove every l in 0..lanes {
+    is_lane_at(@ladder, gauge.later(slice_steps), l, 0, @room[l], @spare[l], @excess[l])
+  } by {
+    gauge.carries_over(slice_steps, l)
+    gauge.below().carries_over(slice_steps, l)
+  }
+}
+
 // Runs the pool for a slice, and replaces its inflow's rises with its outflow's.
 pub fn BatchPool.advance(edit self, edit rises: Rises, gauge: ProofOnly<Gauge>) {
   proved require @is_at(gauge, 0), rises.are_of(gauge)

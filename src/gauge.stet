@@ -1,7 +1,7 @@
 // The model as a batch sees it, for proofs alone. Code passes a Gauge to say which flows its rows
 // stand for, and that costs nothing when it runs.
 import ./model { Run, outflow_of }
-import ./pools { DrainRate, Pool }
+import ./pools { DrainRate, Pool, Watch }
 import ./rows { Row, lanes }
 
 // One check in one slice of time, with a size of change for each lane. The slice's steps count from
@@ -103,4 +103,81 @@ pub proof fn Gauge.fills(self, lane: Int, step: Int) {
   unfold @litres(lane, step - 1)
   unfold @run(lane).litres(@check, @start + step + delay_at(@chain, @check + 1))
   unfold @run(lane).flow(@check, @start + step + delay_at(@chain, @check))
+}
+
+pub spec fn Gauge.later(self, steps: Size) -> Gauge { Gauge { ..self, start: @start + steps } }
+
+pub proof fn Gauge.carries_over(self, steps: Size, lane: Int) {
+  require 0 <= lane < lanes
+  claim @later(steps).flow(lane, -1) == @flow(lane, steps - 1)
+  claim if @has_pool() { @later(steps).litres(lane, -1) == @litres(lane, steps - 1) }
+
+  unfold @later(steps).flow(lane, -1)
+  unfold @flow(lane, steps - 1)
+  if @has_pool() {
+    unfold @later(steps).litres(lane, -1)
+    unfold @litres(lane, steps - 1)
+  }
+}
+
+// Nothing passes a check before its clock starts.
+pub proof fn Gauge.starts_empty(self, lane: Int, step: Int) {
+  require 0 <= lane < lanes, @has_pool(), @start + step < 0
+  claim @litres(lane, step) == 0, @below().flow(lane, step) == 0
+
+  is_empty_before(@run(lane), @check, @start + step + delay_at(@chain, @check + 1))
+  unfold @litres(lane, step)
+  unfold @below().flow(lane, step)
+}
+
+proof fn is_empty_before(run: Run, pool: Int, time: Int) {
+  require 0 <= pool < run.chain.size, time < delay_at(run.chain, pool + 1)
+  claim run.litres(pool, time) == 0, run.flow(pool + 1, time) == 0
+  decreases pool
+
+  entry = time - 1 - run.chain[pool].travel_steps
+  unfold delay_at(run.chain, pool + 1)
+  if pool > 0 { is_empty_before(run, pool - 1, entry) } else { unfold delay_at(run.chain, 0) }
+  run.rises_in_step(pool, entry)
+  stays_empty(run, pool, time)
+}
+
+pub proof fn Gauge.stays_empty(self, lane: Int, step: Int) {
+  require 0 <= lane < lanes, @has_pool(), @flow(lane, step) == 0
+  claim @litres(lane, step) == 0
+
+  unfold delay_at(@chain, @check + 1)
+  unfold @flow(lane, step)
+  unfold @litres(lane, step)
+  @run(lane).rises_in_step(@check, @start + step + delay_at(@chain, @check))
+  stays_empty(@run(lane), @check, @start + step + delay_at(@chain, @check + 1))
+}
+
+proof fn stays_empty(run: Run, pool: Int, time: Int) {
+  require 0 <= pool < run.chain.size, run.flow(pool, time - 1 - run.chain[pool].travel_steps) == 0
+  claim run.litres(pool, time) == 0, run.flow(pool + 1, time) == 0
+  decreases max(time, 0)
+
+  unfold run.litres(pool, time)
+  run.rises_in_step(pool + 1, time)
+  run.rises_in_step(pool, time - 1 - run.chain[pool].travel_steps)
+  if time > 0 { stays_empty(run, pool, time - 1) }
+}
+
+// The step in which the flow gets to the threshold gives the lag of the pool above.
+pub proof fn Gauge.gives_lag(self, lane: Int, watch: Watch, step: Int) {
+  require 0 <= lane < lanes, @check > 0, @flow(lane, step - 1) < watch.threshold
+
+  spec time = @start + step + delay_at(@chain, @check)
+  spec lag = @run(lane).lag(@check - 1, watch)
+  claim if time > watch.horizon { lag is none }
+  claim if time <= watch.horizon and @flow(lane, step) >= watch.threshold {
+    lag is some(found) and found == time
+  }
+
+  unfold @flow(lane, step - 1)
+  unfold @flow(lane, step)
+  @run(lane).never_falls(@check, min(time - 1, watch.horizon), time - 1)
+  @run(lane).arrives_by(@check - 1, watch, min(time - 1, watch.horizon))
+  @run(lane).arrives_by(@check - 1, watch, min(time, watch.horizon))
 }

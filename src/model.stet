@@ -1,7 +1,7 @@
 // README.md's model as equations, for proofs alone. Every stepper is proved to give these lags, so
 // a rule that's proved here holds of them all.
-import ./pools { DrainRate, Flow, Lag, Pool, Threshold, Watch }
-import ./pools { arrives_in_time, is_never_later, longest_passage, one }
+import ./pools { DrainRate, Flow, Lag, PackedLag, Pool, Threshold, Watch }
+import ./pools { arrives_in_time, is_never_later, longest_passage, one, unpack }
 
 part proofs/arrivals
 
@@ -59,6 +59,55 @@ pub spec fn Run.lags(self, watch: Watch) -> [Lag] {
   claim every pool in 0..@chain.size { result[pool] == @lag(pool, watch) }
 
   range_list(0, @chain.size).map(pool => @lag(pool, watch))
+}
+
+// The cells have a column of lags for each size in turn.
+pub spec fn has_lags(cells: [PackedLag], chain: [Pool], sizes: [Flow], watch: Watch) -> Bool {
+  cells.size == sizes.size * chain.size
+    and every cell in 0..cells.size { unpack(cells[cell]) == lag_in(cell, chain, sizes, watch) }
+}
+
+pub spec fn lag_in(cell: Int, chain: [Pool], sizes: [Flow], watch: Watch) -> Lag {
+  opaque
+
+  column = column_of(cell, chain.size)
+  if chain.size == 0 or not 0 <= column < sizes.size { return none }
+  Run { chain, size: sizes[column] }.lag(pool_of(cell, chain.size), watch)
+}
+
+pub spec fn column_of(cell: Int, pool_count: Int) -> Int {
+  opaque
+
+  if pool_count > 0 { cell.floor_div(pool_count) } else { 0 }
+}
+
+pub spec fn pool_of(cell: Int, pool_count: Int) -> Int {
+  opaque
+
+  claim if pool_count > 0 { 0 <= result < pool_count }
+
+  if pool_count > 0 { cell.floor_mod(pool_count) } else { 0 }
+}
+
+pub proof fn cell_at(column: Int, pool: Int, columns: Int, pool_count: Int) {
+  require 0 <= column < columns, 0 <= pool < pool_count
+
+  spec cell = column * pool_count + pool
+  claim 0 <= cell < columns * pool_count
+  claim column_of(cell, pool_count) == column, pool_of(cell, pool_count) == pool
+
+  mul_monotonic(column + 1, columns, pool_count)
+  unfold column_of(cell, pool_count)
+  unfold pool_of(cell, pool_count)
+}
+
+pub proof fn place_of(cell: Int, columns: Int, pool_count: Int) {
+  require pool_count >= 0, 0 <= cell < columns * pool_count
+  claim pool_count > 0, 0 <= column_of(cell, pool_count) < columns
+  claim cell == column_of(cell, pool_count) * pool_count + pool_of(cell, pool_count)
+
+  unfold column_of(cell, pool_count)
+  unfold pool_of(cell, pool_count)
 }
 
 // A litre more never lowers the outflow, and raises it by at most 1 L/s.
