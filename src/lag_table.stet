@@ -2,10 +2,17 @@
 import parallel
 import ./batch
 import ./fast
+import ./model { Run, cell_at, column_of, has_lags, lag_in, place_of, pool_of }
 import ./pools { Flow, FlowChange, Lag, PackedLag, Pool, Watch }
-import ./pools { allows_for_travel, is_in_order, no_arrival, pack, unpack }
+import ./pools {
+  allows_for_travel, arrives_in_time, is_in_order, is_never_later, no_arrival, pack, unpack,
+}
 import ./reference
 import ./rows { lanes }
+
+part proofs/columns
+
+must only panic explicitly
 
 pub type Stepper = fast | reference
 
@@ -14,10 +21,11 @@ pub type Stepper = fast | reference
 pub type Table {
   pub readonly changes: List<FlowChange>,
   pub readonly watch: Watch,
-  pool_count: Size,
+  pub readonly pool_count: Size,
   sizes: List<Flow>,      // Those that can arrive, largest first.
   lags: List<PackedLag>,  // Each size's in turn, and then those of a change that's too small.
 }
+  claim @lags.size == (@sizes.size + 1) * @pool_count
 
 pub fn build(
   stepper: Stepper,
@@ -25,31 +33,56 @@ pub fn build(
   take changes: List<FlowChange>,
   watch: Watch,
 ) -> Table {
+  claim result.changes == changes, result.watch == watch, result.pool_count == chain.size
+
   // Whichever stepper builds it, it's the reference's table.
-  claim result.changes == changes
-  tested claim every change in changes {
+  claim every change in changes {
     result.column(change) == reference.lags(chain, change, watch)
   }
 
-  tested claim every change in changes {
+  claim every change in changes {
     result.column(change).size == chain.size and is_in_order(result.column(change))
   }
 
-  tested claim every change in changes { allows_for_travel(result.column(change), chain) }
-  tested claim every lag in result.column(0) { lag is none }
+  claim every change in changes { allows_for_travel(result.column(change), chain) }
+  claim every lag in result.column(0) { lag is none }
+  claim every change in changes {
+    if change.abs() >= watch.threshold {
+      arrives_in_time(result.column(change), chain, watch)
+    } else {
+      every lag in result.column(change) { lag is none }
+    }
+  }
+
+  claim every bigger in changes {
+    every smaller in changes {
+      if bigger.abs() >= smaller.abs() {
+        is_never_later(result.column(bigger), result.column(smaller))
+      }
+    }
+  }
 
   sizes: List<Flow> = if chain.is_empty() { [] } else { sizes_that_arrive(changes, watch) }
-  var lags = List.filled((sizes.size + 1) * chain.size, no_arrival)
-  parallel.each_index(sizes.size.ceil_div(lanes), i => {
-    edit columns = lags.chunk_up_to(i, lanes * chain.size)
-    route_batch(stepper, chain, sizes[i * lanes..].first_items(lanes), watch, edit columns)
-  })
+  cell_count = (sizes.size + 1).checked_mul(chain.size) else panic("the table fits in memory")
+  var lags = List.filled(cell_count, no_arrival)
+  route_all(stepper, chain, sizes, watch, edit lags[..sizes.size * chain.size])
+  table = Table { changes, watch, pool_count: chain.size, sizes, lags }
+  prove every change in table.changes {
+    table.column(change) == Run { chain, size: change.abs() }.lags(watch)
+  } by {
+    column_is_right(table, chain, change)
+  }
 
-  Table { changes, watch, pool_count: chain.size, sizes, lags }
+  proof all_bigger_are_never_later(chain, table.changes, watch)
+  proof column_is_right(table, chain, 0)
+  table
 }
 
 // The largest take the longest, so the cores finish closer together if those go first.
 fn sizes_that_arrive(changes: [FlowChange], watch: Watch) -> List<Flow> {
+  claim is_falling(result), every size in result { size >= watch.threshold }
+  claim every change in changes { change.abs() < watch.threshold or result.has(change.abs()) }
+
   var sizes = List<Flow>()
   for change in changes {
     if change.abs() >= watch.threshold { sizes.push(change.abs()) }
@@ -60,6 +93,25 @@ fn sizes_that_arrive(changes: [FlowChange], watch: Watch) -> List<Flow> {
   sizes
 }
 
+fn route_all(
+  stepper: Stepper,
+  chain: [Pool],
+  sizes: [Flow],
+  watch: Watch,
+  edit columns: [PackedLag],
+) {
+  proved require columns.size == sizes.size * chain.size, chain.size > 0 or sizes.size == 0
+  claim has_lags(columns, chain, sizes, watch)
+
+  parallel.each_index(sizes.size.ceil_div(lanes), i => {
+    invariant is_filled_to(min(i * lanes, sizes.size) * chain.size, columns, chain, sizes, watch)
+
+    proof cells_shift(chain, sizes, watch, i * lanes, min(i * lanes + lanes, sizes.size))
+    edit part = columns.chunk_up_to(i, lanes * chain.size)
+    route_batch(stepper, chain, sizes[i * lanes..].first_items(lanes), watch, edit part)
+  })
+}
+
 fn route_batch(
   stepper: Stepper,
   chain: [Pool],
@@ -67,17 +119,26 @@ fn route_batch(
   watch: Watch,
   edit columns: [PackedLag],
 ) {
+  proved require columns.size == sizes.size * chain.size
+  claim has_lags(columns, chain, sizes, watch)
+
   if stepper is :fast and batch.is_worthwhile(chain, sizes) {
-    if batch.find_lags(chain, sizes, watch, edit columns[..sizes.size * chain.size]) { return }
+    if batch.find_lags(chain, sizes, watch, edit columns) { return }
   }
 
   parallel.each_index(sizes.size, i => {
+    invariant is_filled_to(i * chain.size, columns, chain, sizes, watch)
+
+    proof column_cells(chain, sizes, watch, i)
     edit column = columns.chunk(i, chain.size)
     route_one(stepper, chain, sizes[i], watch, edit column)
   })
 }
 
 fn route_one(stepper: Stepper, chain: [Pool], size: Flow, watch: Watch, edit column: [PackedLag]) {
+  proved require column.size == chain.size
+  claim every pool in 0..chain.size { unpack(column[pool]) == Run { chain, size }.lag(pool, watch) }
+
   lags = match stepper {
     :fast => fast.lags(chain, size, watch)
     :reference => reference.lags(chain, size, watch)
@@ -88,6 +149,8 @@ fn route_one(stepper: Stepper, chain: [Pool], size: Flow, watch: Watch, edit col
 
 // The lags of one of the table's changes.
 pub fn Table.packed_column(self, change: FlowChange) -> [PackedLag] {
+  claim result.size == @pool_count
+
   start = @sizes.partition_point(size => size > change.abs()) * @pool_count
   @lags[start..start + @pool_count]
 }
