@@ -2,7 +2,13 @@
 import csv
 import ./pools { Length, Pool, Routing, Storage, WaveSpeed }
 
-pub data Canal { chain: List<Pool>, turnouts: List<Turnout> }
+pub type Canal { pub readonly chain: List<Pool>, pub readonly turnouts: List<Turnout> }
+  claim every turnout in @turnouts { turnout.pool < @chain.size }
+
+  // The turnouts are in the order of their pools.
+  claim every below in 0..@turnouts.size {
+    every above in 0..below { @turnouts[above].pool < @turnouts[below].pool }
+  }
 
 // A turnout is just above the check at the end of its pool, which is a position in the chain.
 pub data Turnout { name: Text, pool: Size }
@@ -23,20 +29,50 @@ Problem is Shown {
   }
 }
 
-pub fn parse(text: Str, speed: WaveSpeed) -> Canal {
-  var canal = Canal { chain: [], turnouts: [] }, reader = csv.named_reader(text, ',')
-  reader.rename_columns(name => name.trim())
-  while reader.next() {
-    row = reader.decode<Row>(csv.RecordOptions { trim_cells: true })
-    pool = Pool.of(row.length, row.storage, row.routing, speed)
-      else fail Problem.drains_too_fast(reader.line)
-    if row.turnout is some(name) {
-      canal.turnouts.push(Turnout { name, pool: canal.chain.size })
+pub fn Canal.new() -> Canal { Canal { chain: [], turnouts: [] } }
+
+// Adds a pool at the downstream end, with the name of its turnout if it has one.
+pub fn Canal.add_pool(edit self, pool: Pool, turnout: Text?) {
+  claim @chain == old @chain + [pool]
+  claim @turnouts
+    == if turnout is some(name) {
+      old @turnouts + [Turnout { name, pool: old @chain.size }]
+    } else {
+      old @turnouts
     }
 
-    canal.chain.push(pool)
+  position = @chain.size
+  @chain.push(pool)
+  if turnout is some(name) { @turnouts.push(Turnout { name, pool: position }) }
+}
+
+pub fn parse(text: Str, speed: WaveSpeed) -> Canal {
+  // Each row that's read becomes the next pool, with that row's own numbers and turnout.
+  claim if succeeds {
+    result.chain.size == read_row.calls.size and result.turnouts.size > 0
+  }
+
+  claim before Canal.add_pool(_, pool, turnout) {
+    last read_row returned row
+      and turnout == row.turnout
+      and Pool.of(row.length, row.storage, row.routing, speed) == pool
+  }
+
+  var canal = Canal.new(), reader = csv.named_reader(text, ',')
+  reader.rename_columns(name => name.trim())
+  while reader.next() {
+    invariant canal.chain.size == read_row.calls.size
+
+    row = read_row(reader)
+    pool = Pool.of(row.length, row.storage, row.routing, speed)
+      else fail Problem.drains_too_fast(reader.line)
+    canal.add_pool(pool, row.turnout)
   }
 
   if canal.turnouts.is_empty() { fail Problem.no_turnouts }
   canal
+}
+
+fn read_row(reader: csv.Reader) -> Row {
+  reader.decode<Row>(csv.RecordOptions { trim_cells: true })
 }

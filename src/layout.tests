@@ -1,4 +1,3 @@
-import ./canal { Turnout }
 import ./lag_table
 import ./pools { Pool, Travel, Watch, max_hours, one }
 
@@ -15,11 +14,10 @@ test "a lag is written in hours, minutes and seconds" {
 
 test "there's a row for each turnout, and a column for each change" {
   // Each of these pools delays a change by its travel time and one step.
-  canal = Canal {
-    chain: [59, 119, 599].map(travel_steps => Pool { travel_steps, drain_rate: one }),
-    turnouts: [Turnout { name: "Peña", pool: 1 }, Turnout { name: "Tail", pool: 2 }],
-  }
-
+  var canal = Canal.new()
+  canal.add_pool(Pool { travel_steps: 59, drain_rate: one }, none)
+  canal.add_pool(Pool { travel_steps: 119, drain_rate: one }, "Peña")
+  canal.add_pool(Pool { travel_steps: 599, drain_rate: one }, "Tail")
   watch = Watch { threshold: 10, horizon: 600 }
   expect render(
     canal,
@@ -33,11 +31,8 @@ test "there's a row for each turnout, and a column for each change" {
 }
 
 test "a turnout's name can't break the table or reach the terminal" {
-  canal = Canal {
-    chain: [Pool { travel_steps: 0, drain_rate: one }],
-    turnouts: [Turnout { name: "a\n\u{1b}b", pool: 0 }],
-  }
-
+  var canal = Canal.new()
+  canal.add_pool(Pool { travel_steps: 0, drain_rate: one }, "a\n\u{1b}b")
   watch = Watch { threshold: 1, horizon: 9 }
   expect render(canal, lag_table.build(:fast, canal.chain, [1], watch)).lines()[1]
     == "a\u{fffd}\u{fffd}b     0:00:01"
@@ -81,10 +76,9 @@ test "the layout is the plain one, for any names, lags and changes" (
   more: List<FlowChange>,
   watch: Watch,
 ) {
-  var canal = Canal { chain: [], turnouts: [] }
-  for pool, NamedPool { name, travel_steps } in named {
-    canal.chain.push(Pool { travel_steps, drain_rate: one })
-    if name is some(text) { canal.turnouts.push(Turnout { name: text, pool }) }
+  var canal = Canal.new()
+  for pool in named {
+    canal.add_pool(Pool { travel_steps: pool.travel_steps, drain_rate: one }, pool.name)
   }
 
   lags = lag_table.build(:fast, canal.chain, [change] + more, watch)

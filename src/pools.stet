@@ -42,11 +42,21 @@ pub type DrainRate = Int where 1 <= it <= one
 
 // Returns none if the pool would let out more in one step than it holds.
 pub fn Pool.of(length: Length, storage: Storage, routing: Routing, speed: WaveSpeed) -> Pool? {
+  claim (result is none) == (routing.units > storage * 1000)
+  claim if result is some(pool) {
+    is_nearest(pool.travel_steps, length * 100, speed.units)
+      and is_nearest(pool.drain_rate, routing.units * one, storage * 1000)
+  }
+
   if routing.units > storage * 1000 { return none }
   Pool {
     travel_steps: nearest_quotient(length * 100, speed.units),
     drain_rate: nearest_quotient(routing.units * one, storage * 1000),
   }
+}
+
+spec fn is_nearest(quotient: Int, dividend: Int, divisor: Int) -> Bool {
+  -divisor < 2 * (quotient * divisor - dividend) <= divisor
 }
 
 inline fn nearest_quotient(dividend: Int, divisor: Int) -> Int {
