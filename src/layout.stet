@@ -1,112 +1,168 @@
 // Lays the lag table out for people to read, a line at a time.
 import unicode
 import ./canal { Canal }
+import ./clock_face { clock, clock_text, clock_width, longest_clock, put_clock }
 import ./lag_table { Table }
-import ./pools { FlowChange, PackedLag, Step, no_arrival, steps_per_hour, unpack }
+import ./pools { FlowChange, PackedLag, Step, no_arrival, unpack }
+
+part table_text
+
+must only panic explicitly
 
 const column_gap = 2
 const lags_per_cache_line = 16
-const shortest_clock = "0:00:00".size
 
 // Its width includes the gap on its left.
 data Column { lags: [PackedLag], width: u8, can_arrive: Bool }
 
+data Layout { columns: List<Column>, headings: List<u8> }
+
 // Writes the headings, and then a line for each turnout.
 pub fn write<E>(canal: Canal, lags: Table, add: fn([u8]) fails E) {
-  names = padded_names(canal)
+  proved require lags.pool_count == canal.chain.size
+
+  // Each turnout's line comes in its turn, with its own name and its own pool's lags.
+  claim if succeeds { write_line.calls.size == canal.turnouts.size + 1 }
+  claim before write_line(name, _, cells, _) {
+    row = write_line.calls.size - 1
+    last lay_out returned layout
+      and is_layout_of(layout, canal, lags)
+      and if row < 0 {
+        name == "turnout" and cells == layout.headings
+      } else {
+        row < canal.turnouts.size
+          and name == printable(canal.turnouts[row].name)
+          and cells == entries_at(canal.turnouts[row].pool, layout.columns, lags.watch.horizon)
+      }
+  }
+
+  names = canal.turnouts.map(turnout => printable(turnout.name))
+  var name_width = "turnout".size
+  for name in names { name_width = max(name_width, unicode.display_width(name)) }
 
   // A change that will arrive after the horizon mustn't look like one that never will.
   on_its_way = concat([">", clock(lags.watch.horizon)])
 
-  var columns = List<Column>(), cells = List<u8>()
-  for change in lags.changes {
+  Layout { columns, headings } = take lay_out(canal, lags)
+  write_line("turnout", name_width, headings, add)
+  var cells = headings
+  for row, turnout in canal.turnouts {
+    invariant write_line.calls.size == row + 1, cells.size == columns.sum(column => column.width)
+
+    fill_cells(edit cells, columns, turnout.pool, on_its_way, proof_only(lags.watch.horizon))
+    write_line(names[row], name_width, cells, add)
+  }
+}
+
+fn write_line<E>(name: Str, name_width: Int, cells: [u8], add: fn([u8]) fails E) {
+  add(unicode.pad_end(name, name_width))
+  add(cells)
+  add("\n")
+}
+
+// The library's table makes a cell safe to print. It trims the end of a line, so the name is given
+// a neighbor, which is then cut off.
+fn printable(name: Text) -> Text {
+  "{unicode.format_table([[name, "|"]], []).trim_suffix("  |\n")}"
+}
+
+fn lay_out(canal: Canal, lags: Table) -> Layout {
+  proved require lags.pool_count == canal.chain.size
+  claim is_layout_of(result, canal, lags)
+  claim result.headings.size == result.columns.sum(column => column.width)
+
+  var columns = List<Column>(), headings = List<u8>()
+  for done, change in lags.changes {
+    invariant columns.size == done, headings == headings_of(lags.changes, columns)
+    invariant headings.size == columns.sum(column => column.width)
+    invariant every i, column in columns { column.is_of(lags.changes[i], canal, lags) }
+
     title = heading(change)
     entries = lags.packed_column(change)
     can_arrive = change.abs() >= lags.watch.threshold
-    widest = widest_entry(canal, entries, if can_arrive { on_its_way.size } else { "none".size })
-    width = column_gap + max(title.size, widest)
+    width =
+      column_gap + max(title.size, widest_entry(canal, entries, can_arrive, lags.watch.horizon))
+    spec earlier = columns
     columns.push(Column { lags: entries, width: u8(width), can_arrive })
-    cells.grow_by(width - title.size, ' ')
-    cells.extend(title)
+    headings.grow_by(width - title.size, ' ')
+    headings.extend(title)
+    prove columns[..done] == earlier
+    proof unfold headings_of(lags.changes, columns)
   }
 
-  add(names[0])
-  add(cells)
-  add("\n")
-  for row, turnout in canal.turnouts {
-    fill_cells(edit cells, columns, turnout.pool, on_its_way)
-    add(names[row + 1])
-    add(cells)
-    add("\n")
-  }
-}
-
-// The first column, from its heading down, made safe to print and of one width. The library doesn't
-// pad the last cell of a line, so each name is given a neighbor, which is then cut off.
-fn padded_names(canal: Canal) -> List<Text> {
-  var rows: List<List<Text>> = [["turnout", "|"]]
-  for turnout in canal.turnouts { rows.push([turnout.name, "|"]) }
-  unicode.format_table(rows, []).lines().map(line => "{line.trim_suffix("  |")}")
+  Layout { columns, headings }
 }
 
 fn heading(change: FlowChange) -> Text {
+  claim result == heading_text(change)
+
+  proof unfold heading_text(change)
   if change > 0 { "+{change} L/s" } else { "{change} L/s" }
 }
 
-fn widest_entry(canal: Canal, lags: [PackedLag], missing_width: Size) -> Size {
+fn widest_entry(canal: Canal, lags: [PackedLag], can_arrive: Bool, horizon: Step) -> Size {
+  proved require lags.size == canal.chain.size
+  claim result <= longest_clock + 1
+  claim every turnout in canal.turnouts {
+    entry_text(lags[turnout.pool], can_arrive, horizon).size <= result
+  }
+
   var latest = no_arrival, is_any_missing = false
-  for turnout in canal.turnouts {
+  for done, turnout in canal.turnouts {
+    invariant every i in 0..done {
+      lag = lags[canal.turnouts[i].pool]
+      lag <= latest and (is_any_missing or lag != no_arrival)
+    }
+
     latest = max(latest, lags[turnout.pool])
     is_any_missing |= lags[turnout.pool] == no_arrival
   }
 
   widest_lag = if unpack(latest) is some(step) { clock_width(step) } else { 0 }
+  prove every turnout in canal.turnouts {
+    if unpack(lags[turnout.pool]) is some(step) {
+      clock_text(step).size == clock_width(step) <= widest_lag
+    }
+  }
+
+  missing_width = if can_arrive { ">".size + clock_width(horizon) } else { "none".size }
   if is_any_missing { max(widest_lag, missing_width) } else { widest_lag }
 }
 
-fn fill_cells(edit cells: [u8], columns: [Column], pool: Size, on_its_way: [u8]) {
+fn fill_cells(
+  edit cells: [u8],
+  columns: [Column],
+  pool: Size,
+  on_its_way: [u8],
+  horizon: ProofOnly<Step>,
+) {
+  proved require cells.size == columns.sum(column => column.width)
+  proved require every column in columns { column.has_room(pool, horizon) }
+  proved require on_its_way == ">" + clock_text(horizon)
+  claim cells == entries_at(pool, columns, horizon)
+
   cells.fill(' ')
   var end: Size = 0
-  for column in columns {
+  for done, column in columns {
+    invariant end == columns[..done].sum(each => each.width), end <= cells.size
+    invariant cells[..end] == entries_at(pool, columns[..done], horizon)
+    invariant every i in end..cells.size { cells[i] == ' ' }
+
+    spec start = end
+    spec earlier = cells[..end]
     column.lags.prefetch(pool + lags_per_cache_line)
     end += column.width
+    prove end == columns[..done + 1].sum(each => each.width) and end <= cells.size
     if unpack(column.lags[pool]) is some(step) {
       put_clock(edit cells[..end], step)
     } else {
       missing = if column.can_arrive { on_its_way } else { "none".bytes }
       cells[end - missing.size..end].copy_from(missing)
     }
-  }
-}
 
-fn clock(step: Step) -> List<u8> {
-  var text = List<u8>.filled(clock_width(step), ' ')
-  put_clock(edit text, step)
-  text
-}
-
-inline fn clock_width(step: Step) -> Size {
-  shortest_clock
-    + Int(step >= 10 * steps_per_hour)
-    + Int(step >= 100 * steps_per_hour)
-    + Int(step >= 1000 * steps_per_hour)
-}
-
-// From ":00:00" to ":59:59".
-const minutes_and_seconds: List<[u8; 6]> = List.filled_by(steps_per_hour, step => {
-  [':', digit(step / 600), digit(step / 60), ':', digit(step % 60 / 10), digit(step)]
-})
-
-inline fn digit(number: Size) -> u8 { '0' + u8(number % 10) }
-
-// Writes hours, minutes and seconds at the end of the text.
-inline fn put_clock(edit text: [u8], step: Step) {
-  var at = text.size - 6, hours = step / steps_per_hour
-  text[at..].copy_from(minutes_and_seconds[step % steps_per_hour])
-  loop {
-    at -= 1
-    text[at] = digit(hours)
-    hours /= 10
-    if hours == 0 { break }
+    prove cells[..start] == earlier
+    prove cells[start..end] == right_aligned(column.entry(pool, horizon), column.width)
+    prove columns[..done + 1][..done] == columns[..done]
+    proof unfold entries_at(pool, columns[..done + 1], horizon)
   }
 }

@@ -1,0 +1,104 @@
+// Writes a lag in hours, minutes and seconds.
+import ./pools { Step, max_hours, steps_per_hour }
+
+must not panic
+
+const shortest_clock = "0:00:00".size
+pub const longest_clock = "8760:00:00".size
+
+pub spec fn clock_text(step: Step) -> [u8] {
+  opaque
+
+  minutes = step / 60 % 60
+  seconds = step % 60
+  signed_decimal(step / steps_per_hour)
+    + [':', digit(minutes / 10), digit(minutes), ':', digit(seconds / 10), digit(seconds)]
+}
+
+pub fn clock(step: Step) -> List<u8> {
+  claim result == clock_text(step)
+
+  var text = List<u8>.filled(clock_width(step), ' ')
+  put_clock(edit text, step)
+  text
+}
+
+pub inline fn clock_width(step: Step) -> Size {
+  claim result == clock_text(step).size, result <= longest_clock
+
+  proof hours_in_digits(step / steps_per_hour)
+  proof unfold clock_text(step)
+  shortest_clock
+    + Int(step >= 10 * steps_per_hour)
+    + Int(step >= 100 * steps_per_hour)
+    + Int(step >= 1000 * steps_per_hour)
+}
+
+// From ":00:00" to ":59:59".
+const hour_table: HourTable = HourTable {
+  texts: List.filled_by(steps_per_hour, step => within_hour(step)),
+}
+
+type HourTable { texts: List<[u8; 6]> }
+  claim @texts.size == steps_per_hour
+    and every step in 0..steps_per_hour { @texts[step] == within_hour(step) }
+
+fn within_hour(step: Size) -> [u8; 6] {
+  [':', digit(step / 600), digit(step / 60), ':', digit(step % 60 / 10), digit(step)]
+}
+
+inline fn digit(number: Size) -> u8 { '0' + u8(number % 10) }
+
+// Writes hours, minutes and seconds at the end of the text.
+pub inline fn put_clock(edit text: [u8], step: Step) {
+  spec start = (old text).size - clock_text(step).size
+  proved require start >= 0
+  claim text == (old text)[..start] + clock_text(step)
+
+  proof ends_within_hour(step)
+  var at = text.size - 6, hours = step / steps_per_hour
+  text[at..].copy_from(hour_table.texts[step % steps_per_hour])
+  prove text[at..] == within_hour(step % steps_per_hour)
+  loop {
+    invariant 0 <= hours <= max_hours,
+      start < at <= text.size,
+      at - start == signed_decimal(hours).size
+    invariant text[..at] == (old text)[..at]
+    invariant signed_decimal(hours) + text[at..] == clock_text(step)
+    decreases at
+
+    proof last_digit(hours)
+    at -= 1
+    text[at] = digit(hours)
+    hours /= 10
+    if hours == 0 { break }
+  }
+}
+
+proof fn ends_within_hour(step: Step) {
+  claim clock_text(step)
+    == signed_decimal(step / steps_per_hour) + within_hour(step % steps_per_hour)
+  claim signed_decimal(step / steps_per_hour).size > 0
+
+  rest = step % steps_per_hour
+  prove step / 60 % 60 == rest / 60 and step % 60 == rest % 60
+  prove rest / 60 / 10 == rest / 600 and rest % 60 % 10 == rest % 10
+  hours_in_digits(step / steps_per_hour)
+  unfold clock_text(step)
+}
+
+proof fn last_digit(number: Size) {
+  claim signed_decimal(number)
+    == if number < 10 { [digit(number)] } else { signed_decimal(number / 10) + [digit(number)] }
+  claim signed_decimal(number / 10).size > 0
+}
+
+proof fn hours_in_digits(hours: Size) {
+  require hours <= max_hours
+  claim signed_decimal(hours).size == 1 + Int(hours >= 10) + Int(hours >= 100) + Int(hours >= 1000)
+
+  last_digit(hours)
+  last_digit(hours / 10)
+  last_digit(hours / 100)
+  last_digit(hours / 1000)
+}
