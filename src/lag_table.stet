@@ -12,8 +12,6 @@ import ./rows { lanes }
 
 part proofs/columns
 
-must only panic explicitly
-
 pub type Stepper = fast | reference
 
 // Has a column for each change, with an entry for each pool. A cut shares its lags with a rise of

@@ -7,8 +7,6 @@ import ./pools { FlowChange, PackedLag, Step, no_arrival, unpack }
 
 part table_text
 
-must only panic explicitly
-
 const column_gap = 2
 const lags_per_cache_line = 16
 

@@ -8,6 +8,8 @@ import ./lag_table
 import ./layout
 import ./pools { FlowChange, Threshold, Watch, WaveSpeed, max_flow, max_hours, steps_per_hour }
 
+must only panic explicitly
+
 // Works out when a change at a canal's headgate reaches each turnout.
 type Command =
   | table(canal: cli.FileOrDash, TableOptions)  // print the lags for a canal's CSV file
@@ -36,12 +38,37 @@ TableOptions is cli.Cli { spacing as "--by", stepper as "--stepper" }
 BenchOptions is cli.Cli { sizes as "--pools" }
 
 fn TableOptions.changes(self) -> List<FlowChange> {
+  claim result.size == (@to - @from) / @spacing + 1
+  claim every i, change in result { change == @from + i * @spacing }
+
   var changes = List<FlowChange>()
-  for change in @from..=@to by @spacing { changes.push(change) }
+  for change in @from..=@to by @spacing {
+    invariant change == @from + changes.size * @spacing
+    invariant every i, earlier in changes { earlier == @from + i * @spacing }
+
+    changes.push(change)
+  }
+
   changes
 }
 
 fn print_table(file: Path?, options: TableOptions) -> u8 {
+  // What's laid out is the table for the canal that was read, and for the options.
+  claim before lag_table.build(_, chain, changes, watch) {
+    last canal.parse returned parsed
+      and chain == parsed.chain
+      and changes == options.changes()
+      and watch.threshold == options.threshold
+      and watch.horizon == options.hours * 3600
+  }
+
+  claim before layout.write(laid_out, lags, _) {
+    last canal.parse returned parsed
+      and laid_out == parsed
+      and last lag_table.build returned built
+      and identical(lags, built)
+  }
+
   bytes = io.reader_or_stdin(file).read_all() catch e { return report(2, "{e}") }
   text = bytes.utf8() else return report(1, "the canal's file isn't UTF-8")
   waterway = canal.parse(text, options.wave_speed) catch e { return report(1, "{e}") }
