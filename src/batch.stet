@@ -63,12 +63,9 @@ fn reaches_within(chain: [Pool], horizon: Step) -> List<Reach>? {
   claim if result is some(within) { are_reaches(within, chain, horizon) }
 
   var reaches = List<Reach>(), delay = 0
-  proof unfold delay_at(chain, 0)
   for at, pool in chain {
     invariant reaches.size == at, delay == delay_at(chain, at), delay <= horizon
-    invariant every above in 0..at { reaches[above].is_of(chain, above) }
 
-    proof unfold delay_at(chain, at + 1)
     delay += pool.travel_steps + 1
     if delay > horizon { break }
     reaches.push(Reach { ladder: try Ladder.of(pool.drain_rate), delay })
@@ -91,19 +88,12 @@ simd fn route(
   claim has_lags(found, chain, sizes, watch)
 
   simd512.enable()
-  prove watch.threshold <= sizes[0] <= max_size
   pool_count = found.size / sizes.size
   threshold = i16(watch.threshold)
 
   // Any lanes that are left over repeat the last size.
   var headgate = [i16(sizes[sizes.size - 1]); lanes]
-  for l, size in sizes {
-    invariant every k in 0..lanes {
-      headgate[k] >= threshold and (k >= l or headgate[k] == sizes[k])
-    }
-
-    headgate[l] = i16(size)
-  }
+  for l, size in sizes { headgate[l] = i16(size) }
 
   spec batch = Batch { chain, sizes, headgate, watch }
   proof batch.begins(found)
@@ -229,11 +219,5 @@ inline fn take_excess(
   proved require pool.is_at(gauge, step), every l in 0..lanes { flow[l] == gauge.flow(l, step - 1) }
   claim every l in 0..lanes { flow[l] == gauge.below().flow(l, step - 1) }
 
-  for l in 0..lanes {
-    invariant every k in 0..lanes {
-      flow[k] == if k < l { gauge.below().flow(k, step - 1) } else { gauge.flow(k, step - 1) }
-    }
-
-    flow[l] -= pool.excess[l]
-  }
+  for l in 0..lanes { flow[l] -= pool.excess[l] }
 }

@@ -85,8 +85,6 @@ pub fn BatchPool.new(ladder: Ladder, inflow: Row, gauge: ProofOnly<Gauge>) -> Ba
   claim result.is_at(gauge, 0)
 
   prove every l in 0..lanes { gauge.below().flow(l, -1) == 0 } by { gauge.drains(l, -1) }
-  proof unfold ladder.rung_above(0)
-  proof unfold ladder.spare_above(0)
   BatchPool {
     ladder,
     room: [ladder.first_rung - 1; lanes],
@@ -182,8 +180,6 @@ fn BatchPool.take_strides(
     self == old self
   }
 
-  proof gain_fits(@peak, stride)
-  prove (stride - 1).bit_width() <= 10
   match (stride - 1).bit_width() {
     0 | 1 => @take_strides_of<1>(inflow, inflow_stride, edit outflow, stride, gauge)
     2 => @take_strides_of<2>(inflow, inflow_stride, edit outflow, stride, gauge)
@@ -198,9 +194,10 @@ fn BatchPool.take_strides(
   }
 }
 
-// Nearly all of a large table's time is spent here. The invariants show that nothing overflows, and
-// so keep guards out of the loops over lanes. Those loops only stay in registers while they're
-// short and choose values, so look at `stet asm take_strides_of` after an edit.
+// Nearly all of a large table's time is spent here. The invariants on ranges keep guards out of
+// the loops over lanes, and the others tie them to the model. Those loops only stay in registers
+// while they're short and choose values, so after an edit run test/batch_speed.sh, and look at
+// `stet asm take_strides_of`.
 simd fn BatchPool.take_strides_of<bits>(
   edit self,
   inflow: [Row],
@@ -251,7 +248,6 @@ simd fn BatchPool.take_strides_of<bits>(
     for l in 0..lanes {
       invariant every k in 0..lanes { room[k] <= max_room and (k < l or 0 <= room[k]) }
       invariant every k in 0..lanes { 0 <= excess[k] <= @peak + done + Int(k < l) }
-      invariant every k in 0..lanes { not_yet <= newest[k] }
       invariant every k in 0..l { can_climb(room[k], excess[k], newest[k] - start, 1 << bits) }
       invariant Lanes { room, spare, excess, latest: newest, gap }.is_filled_to(l, first, pass)
 
@@ -343,7 +339,6 @@ simd fn BatchPool.take_steps(edit self, edit counts: [Row], gauge: ProofOnly<Gau
 
     spec first_room = room
     spec first_excess = excess
-    spec first_most = most
     for l in 0..lanes {
       invariant every k in l..lanes { room[k] == first_room[k] and excess[k] == first_excess[k] }
       invariant every k in 0..l { excess[k] == gauge.flow(k, step) - below.flow(k, step - 1) }
@@ -365,10 +360,6 @@ simd fn BatchPool.take_steps(edit self, edit counts: [Row], gauge: ProofOnly<Gau
       decreases max_size - passes
 
       for l in 0..lanes {
-        invariant every k in 0..lanes {
-          is_climbing(@ladder, gauge, k, step, room[k], spare[k], count[k])
-        }
-
         invariant every k in 0..lanes { room[k] >= 0 or count[k] == passes + Int(k < l) }
 
         if room[l] < 0 {
@@ -386,8 +377,6 @@ simd fn BatchPool.take_steps(edit self, edit counts: [Row], gauge: ProofOnly<Gau
     spec filled_excess = excess
     for l in 0..lanes {
       invariant every k in l..lanes { excess[k] == filled_excess[k] }
-      invariant every k in 0..lanes { most[k] >= first_most[k] }
-      invariant every k in 0..l { count[k] == rise_in(below, k, step) <= most[k] }
       invariant every k in 0..l { 0 <= room[k] <= max_room and 0 <= excess[k] }
       invariant every k in 0..l {
         is_lane_at(@ladder, gauge, k, step + 1, room[k], spare[k], excess[k])
@@ -401,6 +390,7 @@ simd fn BatchPool.take_steps(edit self, edit counts: [Row], gauge: ProofOnly<Gau
     row = count
   }
 
+  // allow(slow-guard): it's one pass over the lanes, for a whole slice of steps.
   (@room, @excess, @spare, @peak) = (room, excess, spare, highest(excess))
   highest(most)
 }

@@ -61,8 +61,6 @@ pub fn parse(text: Str, speed: WaveSpeed) -> Canal {
   var canal = Canal.new(), reader = csv.named_reader(text, ',')
   reader.rename_columns(name => name.trim())
   while reader.next() {
-    invariant canal.chain.size == read_row.calls.size
-
     row = read_row(reader)
     pool = Pool.of(row.length, row.storage, row.routing, speed)
       else fail Problem.drains_too_fast(reader.line)

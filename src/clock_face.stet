@@ -26,8 +26,6 @@ pub fn clock(step: Step) -> List<u8> {
 pub inline fn clock_width(step: Step) -> Size {
   claim result == clock_text(step).size, result <= longest_clock
 
-  proof hours_in_digits(step / steps_per_hour)
-  proof unfold clock_text(step)
   shortest_clock
     + Int(step >= 10 * steps_per_hour)
     + Int(step >= 100 * steps_per_hour)
@@ -55,50 +53,15 @@ pub inline fn put_clock(edit text: [u8], step: Step) {
   proved require start >= 0
   claim text == (old text)[..start] + clock_text(step)
 
-  proof ends_within_hour(step)
   var at = text.size - 6, hours = step / steps_per_hour
   text[at..].copy_from(hour_table.texts[step % steps_per_hour])
-  prove text[at..] == within_hour(step % steps_per_hour)
   loop {
-    invariant 0 <= hours <= max_hours,
-      start < at <= text.size,
-      at - start == signed_decimal(hours).size
-    invariant text[..at] == (old text)[..at]
     invariant signed_decimal(hours) + text[at..] == clock_text(step)
     decreases at
 
-    proof last_digit(hours)
     at -= 1
     text[at] = digit(hours)
     hours /= 10
     if hours == 0 { break }
   }
-}
-
-proof fn ends_within_hour(step: Step) {
-  claim clock_text(step)
-    == signed_decimal(step / steps_per_hour) + within_hour(step % steps_per_hour)
-  claim signed_decimal(step / steps_per_hour).size > 0
-
-  rest = step % steps_per_hour
-  prove step / 60 % 60 == rest / 60 and step % 60 == rest % 60
-  prove rest / 60 / 10 == rest / 600 and rest % 60 % 10 == rest % 10
-  hours_in_digits(step / steps_per_hour)
-  unfold clock_text(step)
-}
-
-proof fn last_digit(number: Size) {
-  claim signed_decimal(number)
-    == if number < 10 { [digit(number)] } else { signed_decimal(number / 10) + [digit(number)] }
-  claim signed_decimal(number / 10).size > 0
-}
-
-proof fn hours_in_digits(hours: Size) {
-  require hours <= max_hours
-  claim signed_decimal(hours).size == 1 + Int(hours >= 10) + Int(hours >= 100) + Int(hours >= 1000)
-
-  last_digit(hours)
-  last_digit(hours / 10)
-  last_digit(hours / 100)
-  last_digit(hours / 1000)
 }

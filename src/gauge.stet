@@ -72,8 +72,6 @@ pub proof fn Gauge.never_falls(self, lane: Int, sooner: Int, later: Int) {
 
   shift = @start + delay_at(@chain, @check)
   @run(lane).never_falls(@check, shift + sooner, shift + later)
-  unfold @flow(lane, sooner)
-  unfold @flow(lane, later)
 }
 
 pub proof fn Gauge.drains(self, lane: Int, step: Int) {
@@ -82,11 +80,6 @@ pub proof fn Gauge.drains(self, lane: Int, step: Int) {
   claim @below().flow(lane, step) <= @flow(lane, step)
 
   time = @start + step + delay_at(@chain, @check + 1)
-  unfold delay_at(@chain, @check + 1)
-  unfold @flow(lane, step)
-  unfold @below().flow(lane, step)
-  unfold @litres(lane, step)
-  unfold @run(lane).flow(@check + 1, time)
   @run(lane).rises_in_step(@check + 1, time)
 }
 
@@ -95,14 +88,6 @@ pub proof fn Gauge.fills(self, lane: Int, step: Int) {
   require 0 <= lane < lanes, @has_pool(), step >= 0
   claim @litres(lane, step)
     == @litres(lane, step - 1) + @flow(lane, step) - @below().flow(lane, step - 1)
-
-  unfold delay_at(@chain, @check + 1)
-  unfold @flow(lane, step)
-  unfold @below().flow(lane, step - 1)
-  unfold @litres(lane, step)
-  unfold @litres(lane, step - 1)
-  unfold @run(lane).litres(@check, @start + step + delay_at(@chain, @check + 1))
-  unfold @run(lane).flow(@check, @start + step + delay_at(@chain, @check))
 }
 
 pub spec fn Gauge.later(self, steps: Size) -> Gauge { Gauge { ..self, start: @start + steps } }
@@ -111,13 +96,6 @@ pub proof fn Gauge.carries_over(self, steps: Size, lane: Int) {
   require 0 <= lane < lanes
   claim @later(steps).flow(lane, -1) == @flow(lane, steps - 1)
   claim if @has_pool() { @later(steps).litres(lane, -1) == @litres(lane, steps - 1) }
-
-  unfold @later(steps).flow(lane, -1)
-  unfold @flow(lane, steps - 1)
-  if @has_pool() {
-    unfold @later(steps).litres(lane, -1)
-    unfold @litres(lane, steps - 1)
-  }
 }
 
 // Nothing passes a check before its clock starts.
@@ -126,8 +104,6 @@ pub proof fn Gauge.starts_empty(self, lane: Int, step: Int) {
   claim @litres(lane, step) == 0, @below().flow(lane, step) == 0
 
   is_empty_before(@run(lane), @check, @start + step + delay_at(@chain, @check + 1))
-  unfold @litres(lane, step)
-  unfold @below().flow(lane, step)
 }
 
 proof fn is_empty_before(run: Run, pool: Int, time: Int) {
@@ -136,9 +112,7 @@ proof fn is_empty_before(run: Run, pool: Int, time: Int) {
   decreases pool
 
   entry = time - 1 - run.chain[pool].travel_steps
-  unfold delay_at(run.chain, pool + 1)
   if pool > 0 { is_empty_before(run, pool - 1, entry) } else { unfold delay_at(run.chain, 0) }
-  run.rises_in_step(pool, entry)
   stays_empty(run, pool, time)
 }
 
@@ -146,10 +120,6 @@ pub proof fn Gauge.stays_empty(self, lane: Int, step: Int) {
   require 0 <= lane < lanes, @has_pool(), @flow(lane, step) == 0
   claim @litres(lane, step) == 0
 
-  unfold delay_at(@chain, @check + 1)
-  unfold @flow(lane, step)
-  unfold @litres(lane, step)
-  @run(lane).rises_in_step(@check, @start + step + delay_at(@chain, @check))
   stays_empty(@run(lane), @check, @start + step + delay_at(@chain, @check + 1))
 }
 
@@ -158,8 +128,6 @@ proof fn stays_empty(run: Run, pool: Int, time: Int) {
   claim run.litres(pool, time) == 0, run.flow(pool + 1, time) == 0
   decreases max(time, 0)
 
-  unfold run.litres(pool, time)
-  run.rises_in_step(pool + 1, time)
   run.rises_in_step(pool, time - 1 - run.chain[pool].travel_steps)
   if time > 0 { stays_empty(run, pool, time - 1) }
 }
@@ -175,9 +143,6 @@ pub proof fn Gauge.gives_lag(self, lane: Int, watch: Watch, step: Int) {
     lag is some(found) and found == time
   }
 
-  unfold @flow(lane, step - 1)
-  unfold @flow(lane, step)
   @run(lane).never_falls(@check, min(time - 1, watch.horizon), time - 1)
   @run(lane).arrives_by(@check - 1, watch, min(time - 1, watch.horizon))
-  @run(lane).arrives_by(@check - 1, watch, min(time, watch.horizon))
 }

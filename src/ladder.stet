@@ -62,7 +62,6 @@ pub fn Ladder.of(drain_rate: DrainRate) -> Ladder? {
   if one / drain_rate >= max_spacing { return none }
   (half_spacing, period) = least_fraction_from(one / 2, drain_rate)
   first_rung = half_spacing.ceil_div(period)
-  proof spacing_is_in_range(drain_rate, half_spacing, period)
   ladder = Ladder {
     spacing: i16(2 * half_spacing / period),
     part: u16(2 * half_spacing % period),
@@ -93,6 +92,7 @@ fn least_fraction_from(dividend: Positive, divisor: Positive) -> (Numerator, Den
   var below = Bound { numerator: whole, denominator: 1, distance: dividend - whole * divisor }
   var above = Bound { numerator: whole + 1, denominator: 1, distance: divisor - below.distance }
   while above.distance > 0 and below.denominator + above.denominator <= max_denominator {
+    // So a fraction between them would need a larger denominator than either.
     invariant are_neighbors(below, above, dividend, divisor)
     decreases 2 * max_denominator - below.denominator - above.denominator
 
@@ -119,8 +119,6 @@ fn Bound.close_in(edit self, other: Bound, most_steps: Positive) {
   claim @distance >= old @distance - most_steps * other.distance
 
   steps = min(most_steps, (max_denominator - @denominator) / other.denominator)
-  proof mul_monotonic(other.numerator, one * other.denominator, steps)
-  proof mul_monotonic(steps, most_steps, other.distance)
   @numerator += steps * other.numerator
   @denominator += steps * other.denominator
   @distance -= steps * other.distance

@@ -72,7 +72,6 @@ pub fn build(
   }
 
   proof all_bigger_are_never_later(chain, table.changes, watch)
-  proof column_is_right(table, chain, 0)
   table
 }
 
@@ -127,7 +126,6 @@ fn route_batch(
   parallel.each_index(sizes.size, i => {
     invariant is_filled_to(i * chain.size, columns, chain, sizes, watch)
 
-    proof column_cells(chain, sizes, watch, i)
     edit column = columns.chunk(i, chain.size)
     route_one(stepper, chain, sizes[i], watch, edit column)
   })

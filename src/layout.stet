@@ -45,8 +45,6 @@ pub fn write<E>(canal: Canal, lags: Table, add: fn([u8]) fails E) {
   write_line("turnout", name_width, headings, add)
   var cells = headings
   for row, turnout in canal.turnouts {
-    invariant write_line.calls.size == row + 1, cells.size == columns.sum(column => column.width)
-
     fill_cells(edit cells, columns, turnout.pool, on_its_way, proof_only(lags.watch.horizon))
     write_line(names[row], name_width, cells, add)
   }
@@ -72,20 +70,15 @@ fn lay_out(canal: Canal, lags: Table) -> Layout {
   var columns = List<Column>(), headings = List<u8>()
   for done, change in lags.changes {
     invariant columns.size == done, headings == headings_of(lags.changes, columns)
-    invariant headings.size == columns.sum(column => column.width)
-    invariant every i, column in columns { column.is_of(lags.changes[i], canal, lags) }
 
     title = heading(change)
     entries = lags.packed_column(change)
     can_arrive = change.abs() >= lags.watch.threshold
     width =
       column_gap + max(title.size, widest_entry(canal, entries, can_arrive, lags.watch.horizon))
-    spec earlier = columns
     columns.push(Column { lags: entries, width: u8(width), can_arrive })
     headings.grow_by(width - title.size, ' ')
     headings.extend(title)
-    prove columns[..done] == earlier
-    proof unfold headings_of(lags.changes, columns)
   }
 
   Layout { columns, headings }
@@ -94,7 +87,6 @@ fn lay_out(canal: Canal, lags: Table) -> Layout {
 fn heading(change: FlowChange) -> Text {
   claim result == heading_text(change)
 
-  proof unfold heading_text(change)
   if change > 0 { "+{change} L/s" } else { "{change} L/s" }
 }
 
@@ -146,21 +138,13 @@ fn fill_cells(
     invariant cells[..end] == entries_at(pool, columns[..done], horizon)
     invariant every i in end..cells.size { cells[i] == ' ' }
 
-    spec start = end
-    spec earlier = cells[..end]
     column.lags.prefetch(pool + lags_per_cache_line)
     end += column.width
-    prove end == columns[..done + 1].sum(each => each.width) and end <= cells.size
     if unpack(column.lags[pool]) is some(step) {
       put_clock(edit cells[..end], step)
     } else {
       missing = if column.can_arrive { on_its_way } else { "none".bytes }
       cells[end - missing.size..end].copy_from(missing)
     }
-
-    prove cells[..start] == earlier
-    prove cells[start..end] == right_aligned(column.entry(pool, horizon), column.width)
-    prove columns[..done + 1][..done] == columns[..done]
-    proof unfold entries_at(pool, columns[..done + 1], horizon)
   }
 }

@@ -42,12 +42,7 @@ fn TableOptions.changes(self) -> List<FlowChange> {
   claim every i, change in result { change == @from + i * @spacing }
 
   var changes = List<FlowChange>()
-  for change in @from..=@to by @spacing {
-    invariant change == @from + changes.size * @spacing
-    invariant every i, earlier in changes { earlier == @from + i * @spacing }
-
-    changes.push(change)
-  }
+  for change in @from..=@to by @spacing { changes.push(change) }
 
   changes
 }

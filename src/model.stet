@@ -95,30 +95,18 @@ pub proof fn cell_at(column: Int, pool: Int, columns: Int, pool_count: Int) {
   spec cell = column * pool_count + pool
   claim 0 <= cell < columns * pool_count
   claim column_of(cell, pool_count) == column, pool_of(cell, pool_count) == pool
-
-  mul_monotonic(column + 1, columns, pool_count)
-  unfold column_of(cell, pool_count)
-  unfold pool_of(cell, pool_count)
 }
 
 pub proof fn place_of(cell: Int, columns: Int, pool_count: Int) {
   require pool_count >= 0, 0 <= cell < columns * pool_count
   claim pool_count > 0, 0 <= column_of(cell, pool_count) < columns
   claim cell == column_of(cell, pool_count) * pool_count + pool_of(cell, pool_count)
-
-  unfold column_of(cell, pool_count)
-  unfold pool_of(cell, pool_count)
 }
 
 // A litre more never lowers the outflow, and raises it by at most 1 L/s.
 pub proof fn outflow_follows_litres(fewer: Int, more: Int, drain_rate: DrainRate) {
   require fewer <= more
   claim 0 <= outflow_of(more, drain_rate) - outflow_of(fewer, drain_rate) <= more - fewer
-
-  mul_monotonic(fewer, more, drain_rate)
-  mul_monotonic(drain_rate, one, more - fewer)
-  unfold outflow_of(fewer, drain_rate)
-  unfold outflow_of(more, drain_rate)
 }
 
 // In each step a flow holds or rises, and stays within what feeds it.
@@ -132,12 +120,9 @@ pub proof fn Run.rises_in_step(self, check: Int, step: Int) {
 
   decreases (max(step, 0), check)
 
-  unfold @flow(check, step)
-  unfold @flow(check, step - 1)
   if check > 0 {
     pool = @chain[check - 1]
     @rises_in_step(check - 1, step - 1 - pool.travel_steps)
-    unfold @litres(check - 1, step)
     if step > 0 {
       @rises_in_step(check, step - 1)
       outflow_follows_litres(
@@ -145,9 +130,6 @@ pub proof fn Run.rises_in_step(self, check: Int, step: Int) {
         @litres(check - 1, step),
         pool.drain_rate,
       )
-    } else {
-      unfold @litres(check - 1, step - 1)
-      unfold outflow_of(0, pool.drain_rate)
     }
   }
 }
@@ -171,6 +153,4 @@ pub proof fn Run.arrives_by(self, pool: Int, watch: Watch, step: Int) {
   claim if @lag(pool, watch) is some(lag) { lag <= watch.horizon }
 
   @rises_in_step(pool + 1, step)
-  unfold @lag(pool, watch)
-  if @lag(pool, watch) is some(lag) and lag <= step { @never_falls(pool + 1, lag, step) }
 }

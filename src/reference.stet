@@ -25,8 +25,8 @@ pub fn lags(chain: [Pool], change: FlowChange, watch: Watch) -> List<Lag> {
   claim if change.abs() >= watch.threshold { arrives_in_time(result, chain, watch) }
 
   var found = List<Lag>(), flows = headgate_flows(change)
-  proof headgate_history(run, change, watch.horizon)
   for at, pool in chain {
+    // These are the model's flows into this pool.
     invariant is_history(flows, run, at, watch.horizon)
     invariant every above in 0..at { found[above] == run.lag(above, watch) }
     invariant every rise in flows { rise.flow <= change.abs() }
@@ -41,16 +41,11 @@ pub fn lags(chain: [Pool], change: FlowChange, watch: Watch) -> List<Lag> {
     spec inflows = flows
     flows = route(pool, flows, watch.horizon)
     proof route_follows_model(run, at, inflows, watch.horizon, watch.horizon)
-    prove is_history(flows, run, at + 1, watch.horizon)
     proof arrival_is_lag(run, at, flows, watch)
     found.push(arrival(flows, watch.threshold))
   }
 
-  proof if run.size < watch.threshold {
-    run.never_arrives(watch)
-  } else {
-    run.always_arrives(watch)
-  }
+  proof if run.size >= watch.threshold { run.always_arrives(watch) }
 
   found
 }

@@ -122,9 +122,7 @@ pub fn Rises.step_of(self, lane: Size, rise: Int, gauge: ProofOnly<Gauge>) -> In
     invariant row == 0 or gauge.flow(lane, (row - 1) * stride - 1) < wanted
     decreases slice_steps - row
 
-    prove row < slice_steps / stride
     prove if @form is :counts { @rows[1..][row][lane] == rise_in(gauge, lane, row) }
-    proof unfold rise_in(gauge, lane, row)
     proof unfold is_stride(
       gauge,
       lane,
@@ -162,15 +160,12 @@ pub simd fn Rises.times_to_counts(edit self, stride: Steps, gauge: ProofOnly<Gau
       every k in 0..lanes { @rows[row][k] == rise_in(gauge, k, row - 1) }
     }
 
-    spec before = @rows
     latest = @rows[step / stride + 1]
     proof if @form is :times(_, least_gap) {
       rises_at_its_time(times, gauge, stride, least_gap, step)
     }
 
     for l in 0..lanes {
-      invariant @rows.size == before.size
-      invariant every row in 0..before.size { row == step + 1 or @rows[row] == before[row] }
       invariant every k in 0..l { @rows[step + 1][k] == rise_in(gauge, k, step) }
 
       @rows[step + 1][l] = i16(latest[l] == i16(step))
@@ -188,12 +183,8 @@ proof fn rises_at_its_time(rows: [Row], gauge: Gauge, stride: Steps, least_gap: 
 
   row = step / stride
   start = row * stride
-  prove row < slice_steps / stride
   prove every l in 0..lanes { rise_in(gauge, l, step) == Int(rows[row + 1][l] == step) } by {
     later = rows[row + 1][l]
-    prove is_stride(gauge, l, start, stride, rows[row][l], later)
-    unfold is_stride(gauge, l, start, stride, rows[row][l], later)
-    unfold rise_in(gauge, l, step)
     gauge.never_falls(l, start - 1, step - 1)
     gauge.never_falls(l, step, start + stride - 1)
     if step < later { gauge.never_falls(l, step, later - 1) }
@@ -228,7 +219,6 @@ pub simd fn Rises.counts_to_times(edit self, gauge: ProofOnly<Gauge>) {
     spec earlier_gap = gap
     for l in 0..lanes {
       invariant every k in 0..lanes { not_yet <= latest[k] and 1 <= gap[k] <= earlier_gap[k] }
-      invariant every k in l..lanes { latest[k] == earlier[k] }
       invariant every k in 0..l {
         latest[k] == if count[k] > 0 { step } else { earlier[k] }
       }
@@ -242,7 +232,6 @@ pub simd fn Rises.counts_to_times(edit self, gauge: ProofOnly<Gauge>) {
     prove every k in 0..lanes { is_stride(gauge, k, step, 1, earlier[k], latest[k]) } by {
       prove count == counts[1..][step]
       unfold rise_in(gauge, k, step)
-      unfold is_stride(gauge, k, step, 1, earlier[k], latest[k])
     }
 
     @rows[step + 1] = latest

@@ -14,7 +14,6 @@ pub inline fn highest(row: Row) -> i16 {
   var most = row[0]
   for l in 0..lanes {
     invariant every k in 0..l { row[k] <= most }
-    invariant any k in 0..lanes { row[k] == most }
 
     most = max(most, row[l])
   }
@@ -27,13 +26,7 @@ pub inline fn lowest(row: Row) -> i16 {
   claim any l in 0..lanes { row[l] == result }
 
   var least = row[0]
-  for l in 0..lanes {
-    invariant every k in 0..l { least <= row[k] }
-    invariant any k in 0..lanes { row[k] == least }
-
-    least = min(least, row[l])
-  }
-
+  for l in 0..lanes { least = min(least, row[l]) }
   least
 }
 
@@ -48,9 +41,6 @@ pub inline fn any_negative(row: Row) -> Bool {
   for l in 0..half {
     invariant found or every k in 0..l { row[k] >= 0 }
     invariant found or every k in half..half + l { row[k] >= 0 }
-    invariant if found {
-      any k in 0..lanes { row[k] < 0 }
-    }
 
     found |= min(row[l], row[half + l]) < 0
   }

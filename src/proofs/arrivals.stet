@@ -14,9 +14,6 @@ pub proof fn bigger_is_never_later(chain: [Pool], bigger: Flow, smaller: Flow, w
     }
   } by {
     step = small.lag(pool, watch) else 0
-    small.arrives_by(pool, watch, 0)
-    small.arrives_by(pool, watch, step)
-    big.arrives_by(pool, watch, step)
     bigger_flows_more(big, small, pool + 1, step)
   }
 }
@@ -29,21 +26,14 @@ proof fn bigger_flows_more(big: Run, small: Run, check: Int, step: Int) {
   decreases (max(step, 0), check)
 
   unfold big.flow(check, step)
-  unfold small.flow(check, step)
   if check > 0 {
     at = check - 1
     pool = big.chain[at]
-    unfold big.litres(at, step)
-    unfold small.litres(at, step)
     if step > 0 {
       bigger_flows_more(big, small, at, step - 1 - pool.travel_steps)
       bigger_flows_more(big, small, check, step - 1)
-      unfold big.flow(check, step - 1)
-      unfold small.flow(check, step - 1)
       outflow_follows_litres(small.litres(at, step - 1), big.litres(at, step - 1), pool.drain_rate)
     }
-
-    outflow_follows_litres(small.litres(at, step), big.litres(at, step), pool.drain_rate)
   }
 }
 
@@ -66,11 +56,6 @@ pub proof fn Run.always_arrives(self, watch: Watch) {
     if @lag(pool, watch) is some(step) { step <= latest } else { watch.horizon < latest }
   } by {
     @passes_in_time(pool + 1, watch.threshold)
-    @arrives_by(
-      pool,
-      watch,
-      min(longest_passage(@chain[..pool + 1], watch.threshold), watch.horizon),
-    )
   }
 }
 
@@ -79,19 +64,14 @@ proof fn Run.passes_in_time(self, check: Int, threshold: Threshold) {
   claim @flow(check, longest_passage(@chain[..check], threshold)) >= threshold
   decreases check
 
-  if check == 0 {
-    unfold @flow(0, 0)
-  } else {
+  if check > 0 {
     pool = @chain[check - 1]
     before = longest_passage(@chain[..check - 1], threshold)
     bits = threshold.bit_width()
     entry = before + pool.travel_steps
     @passes_in_time(check - 1, threshold)
     @rises_in_step(check, entry)
-    prove threshold < 1 << bits
     @closes_gap(check - 1, threshold, entry, threshold, bits)
-    prove longest_passage(@chain[..check], threshold)
-      == entry + bits * one.ceil_div(pool.drain_rate)
   }
 }
 
@@ -118,12 +98,9 @@ proof fn Run.halves_gap(self, pool: Int, inflow: Int, from: Int, gap: Int, steps
   require @flow(pool + 1, from) >= inflow - gap
   claim @flow(pool + 1, from + steps) >= inflow - gap / 2
 
-  @rises_in_step(pool, from - @chain[pool].travel_steps)
   @rises_in_step(pool + 1, from + steps)
   if inflow > 0 {
     @fills(pool, inflow, from, gap / 2, steps)
-    unfold @flow(pool + 1, from)
-    unfold @flow(pool + 1, from + steps)
     if @flow(pool + 1, from + steps) < inflow - gap / 2 {
       outflow_gains(
         @litres(pool, from),
@@ -149,7 +126,6 @@ proof fn Run.fills(self, pool: Int, inflow: Int, from: Int, gap: Int, steps: Int
     @fills(pool, inflow, from, gap, steps - 1)
     @never_falls(pool, entry, entry + steps - 1)
     @rises_in_step(pool + 1, from + steps)
-    unfold @litres(pool, from + steps)
   }
 }
 
@@ -158,7 +134,4 @@ proof fn outflow_gains(fewer: Int, more: Int, drain_rate: DrainRate, steps: Int,
   claim outflow_of(more, drain_rate) >= outflow_of(fewer, drain_rate) + rise
 
   mul_monotonic(fewer + steps * rise, more, drain_rate)
-  mul_monotonic(one, steps * drain_rate, rise)
-  unfold outflow_of(fewer, drain_rate)
-  unfold outflow_of(more, drain_rate)
 }

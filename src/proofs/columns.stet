@@ -25,9 +25,6 @@ proof fn column_cells(chain: [Pool], sizes: [Flow], watch: Watch, column: Int) {
   claim 0 <= first, first + chain.size <= sizes.size * chain.size
   claim every cell in first..first + chain.size {
     lag_in(cell, chain, sizes, watch) == Run { chain, size: sizes[column] }.lag(cell - first, watch)
-  } by {
-    cell_at(column, cell - first, sizes.size, chain.size)
-    unfold lag_in(cell, chain, sizes, watch)
   }
 }
 
@@ -39,16 +36,6 @@ proof fn cells_shift(chain: [Pool], sizes: [Flow], watch: Watch, from: Int, to: 
   claim 0 <= first <= to * chain.size <= sizes.size * chain.size
   claim every cell in first..to * chain.size {
     lag_in(cell, chain, sizes, watch) == lag_in(cell - first, chain, sizes[from..to], watch)
-  } by {
-    place_of(cell - first, to - from, chain.size)
-    cell_at(
-      from + column_of(cell - first, chain.size),
-      pool_of(cell - first, chain.size),
-      sizes.size,
-      chain.size,
-    )
-    unfold lag_in(cell, chain, sizes, watch)
-    unfold lag_in(cell - first, chain, sizes[from..to], watch)
   }
 }
 

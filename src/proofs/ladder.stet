@@ -4,14 +4,6 @@ part of ladder
 pub proof fn Ladder.climbs_at(self, drain_rate: DrainRate, flow: Int, litres: Int) {
   require @fits(drain_rate), 0 <= flow <= max_size
   claim (outflow_of(litres, drain_rate) > flow) == (litres >= @rung_above(flow))
-
-  rung = @rung_above(flow)
-  unfold @fits(drain_rate)
-  if litres < rung {
-    model.outflow_follows_litres(litres, rung - 1, drain_rate)
-  } else {
-    model.outflow_follows_litres(rung, litres, drain_rate)
-  }
 }
 
 // Every multiple of 16 bits rounds up to the same whole number, for both fractions.
@@ -51,8 +43,6 @@ proof fn nothing_lies_between(below: Bound, above: Bound, dividend: Int, divisor
     same_side(below, above, dividend, divisor, whole, j)
     same_side(below, above, dividend, divisor, whole - 1, j)
   }
-
-  unfold rounds_up_alike(above.numerator, above.denominator, dividend, divisor)
 }
 
 // A fraction n / j between two neighbors would have at least the sum of their denominators.
@@ -64,32 +54,10 @@ proof fn same_side(below: Bound, above: Bound, dividend: Int, divisor: Int, n: I
   over_sought = n * divisor - j * dividend
   over_below = n * below.denominator - j * below.numerator
   under_above = j * above.numerator - n * above.denominator
-  prove over_sought * above.denominator == j * above.distance - under_above * divisor
-  prove over_below * divisor == over_sought * below.denominator + j * below.distance
+
+  // Between them, over_below and under_above would both be at least 1.
   prove j == over_below * above.denominator + under_above * below.denominator
-  if under_above <= 0 {
-    prove over_sought * above.denominator >= 0
-  } else if over_sought >= 0 {
-    prove over_below * divisor > 0
-    prove over_below >= 1
-    mul_monotonic(1, over_below, above.denominator)
-    mul_monotonic(1, under_above, below.denominator)
-    prove above.distance == 0
-  }
-}
-
-proof fn spacing_is_in_range(drain_rate: DrainRate, half_spacing: Int, period: Int) {
-  require one / drain_rate < max_spacing, period > 0
-  require rounds_up_alike(half_spacing, period, one / 2, drain_rate)
-  claim period <= 2 * half_spacing <= max_spacing * period
-  claim 1 <= 2 * half_spacing / period <= max_spacing
-  claim 1 <= half_spacing.ceil_div(period) <= max_spacing
-
-  unfold rounds_up_alike(half_spacing, period, one / 2, drain_rate)
-  prove is_rounded_up((1 * half_spacing).ceil_div(period), 1 * (one / 2), drain_rate)
-  prove half_spacing.ceil_div(period) <= max_spacing / 2
-  mul_monotonic(drain_rate, one, period)
-  prove (2 * half_spacing - period) * drain_rate >= 0
+  if under_above > 0 and over_sought >= 0 { prove over_below * divisor > 0 }
 }
 
 spec fn is_made_from(ladder: Ladder, half_spacing: Int) -> Bool {
@@ -111,13 +79,7 @@ proof fn rungs_are_exact(ladder: Ladder, drain_rate: DrainRate, half_spacing: In
     halves = 2 * flow + 1
     rungs_add_up(ladder, half_spacing, flow)
     prove rung == (halves * half_spacing).ceil_div(ladder.period)
-    unfold rounds_up_alike(half_spacing, ladder.period, one / 2, drain_rate)
-    prove is_rounded_up(rung, halves * (one / 2), drain_rate)
-    unfold outflow_of(rung, drain_rate)
-    unfold outflow_of(rung - 1, drain_rate)
   }
-
-  unfold ladder.fits(drain_rate)
 }
 
 proof fn rungs_add_up(ladder: Ladder, half_spacing: Int, flow: Int) {
@@ -126,7 +88,5 @@ proof fn rungs_add_up(ladder: Ladder, half_spacing: Int, flow: Int) {
     == (2 * flow + 1) * half_spacing
   decreases flow
 
-  unfold ladder.rung_above(flow)
-  unfold ladder.spare_above(flow)
   if flow > 0 { rungs_add_up(ladder, half_spacing, flow - 1) }
 }

@@ -18,11 +18,6 @@ spec fn is_history(flows: [Rise], run: Run, check: Int, until: Int) -> Bool {
   }
 }
 
-proof fn headgate_history(run: Run, change: FlowChange, horizon: Step) {
-  require run.size == change.abs()
-  claim is_history(headgate_flows(change), run, 0, horizon)
-}
-
 // The flow is steady from one rise to the next.
 proof fn flow_between(flows: [Rise], run: Run, check: Int, until: Int, next: Int, step: Int) {
   require 0 <= check <= run.chain.size, is_history(flows, run, check, until)
@@ -32,7 +27,6 @@ proof fn flow_between(flows: [Rise], run: Run, check: Int, until: Int, next: Int
   claim run.flow(check, step) == flow_before(flows, next)
 
   run.rises_in_step(check, step)
-  if next > 0 { run.never_falls(check, flows[next - 1].step, step) }
   run.never_falls(check, step, if next < flows.size { flows[next].step - 1 } else { until })
 }
 
@@ -62,17 +56,12 @@ proof fn level_follows_model(run: Run, at: Int, inflows: [Rise], horizon: Step, 
 
   decreases step
 
-  unfold run.litres(at, step)
   if step > 0 {
     level_follows_model(run, at, inflows, horizon, step - 1)
     inflow_is_latest(pool, inflows, horizon, step)
     next = route.given(pool, inflows, horizon).after(step).next
     flow_between(inflows, run, at, horizon, next, step - 1 - pool.travel_steps)
   }
-
-  prove level == starting_level + run.litres(at, step) * pool.drain_rate
-  unfold run.flow(at + 1, step)
-  unfold outflow_of(run.litres(at, step), pool.drain_rate)
 }
 
 proof fn route_follows_model(run: Run, at: Int, inflows: [Rise], horizon: Step, step: Step) {
@@ -97,8 +86,5 @@ proof fn arrival_is_lag(run: Run, at: Int, flows: [Rise], watch: Watch) {
   claim arrival(flows, watch.threshold) == run.lag(at, watch)
 
   run.arrives_by(at, watch, watch.horizon)
-  if arrival(flows, watch.threshold) is some(step) {
-    run.arrives_by(at, watch, step)
-    run.arrives_by(at, watch, step - 1)
-  }
+  if arrival(flows, watch.threshold) is some(step) { run.arrives_by(at, watch, step - 1) }
 }

@@ -117,7 +117,6 @@ proof fn Batch.lessens(self, upper: Int, lower: Int, start: Int, lane: Int, step
   if upper < lower {
     @lessens(upper, lower - 1, start, lane, step)
     @gauge(lower - 1, start).drains(lane, step)
-    unfold delay_at(@chain, lower)
   }
 }
 
@@ -131,26 +130,8 @@ proof fn Batch.begins(self, found: [PackedLag]) {
   }
 
   prove every cell in 0..found.size { @is_pending(cell, 0) } by {
-    place_of(cell, @sizes.size, @chain.size)
     @gauge(pool_of(cell, @chain.size), 0).starts_empty(column_of(cell, @chain.size), -1)
-    unfold @is_pending(cell, 0)
   }
-
-  prove every l in 0..lanes { @gauge(0, 0).flow(l, -1) == @headgate[l] } by {
-    unfold @gauge(0, 0).flow(l, -1)
-  }
-
-  if @chain.size > 0 {
-    prove every l in 0..lanes { @gauge(0, 0).litres(l, -1) == 0 } by {
-      @gauge(0, 0).starts_empty(l, -1)
-    }
-
-    prove every l in 0..lanes { @gauge(1, 0).flow(l, -1) == 0 } by {
-      @gauge(0, 0).starts_empty(l, -1)
-    }
-  }
-
-  unfold @is_found_by(found, 0)
 }
 
 // A cell is final once its change has arrived, or its pool's clock is past the horizon.
@@ -168,15 +149,11 @@ proof fn Batch.is_final(self, cell: Int, lag: PackedLag, end: Int, start: Int) {
 
   claim @is_right(cell, lag)
 
-  place_of(cell, @sizes.size, @chain.size)
   lane = column_of(cell, @chain.size)
-  unfold @is_pending(cell, start)
   if pool < end {
     @lessens(pool + 1, end, start, lane, -1)
   } else if @is_pending(cell, start) {
-    @lessens(end + 1, pool + 1, start, lane, -1)
     @gauge(pool + 1, start).gives_lag(lane, @watch, 0)
-    unfold lag_in(cell, @chain, @sizes, @watch)
   }
 }
 
@@ -185,7 +162,6 @@ proof fn Batch.is_finished(self, found: [PackedLag], end: Int, start: Int) {
   require every l in 0..lanes { @gauge(end, start).flow(l, -1) >= @watch.threshold }
   claim has_lags(found, @chain, @sizes, @watch)
 
-  unfold @is_found_by(found, start)
   prove every cell in 0..found.size { @is_right(cell, found[cell]) } by {
     @is_final(cell, found[cell], end, start)
   }
@@ -210,20 +186,11 @@ proof fn Batch.starts_slice(self, found: [PackedLag], first: Int, start: Int) {
     inflow.never_falls(l, -1, slice_steps - 1)
   }
 
-  prove every l in 0..lanes {
-    @gauge(first, start + slice_steps).flow(l, -1) == @headgate[l]
-  } by {
-    inflow.carries_over(slice_steps, l)
-  }
-
-  unfold @is_found_by(found, start)
   prove every cell in 0..found.size {
     if pool_of(cell, @chain.size) < first { @is_right(cell, found[cell]) }
   } by {
     @is_final(cell, found[cell], first, start)
   }
-
-  unfold @is_found_above(found, first, start)
 }
 
 proof fn Batch.is_untouched(self, pool: Int, start: Int) {
@@ -232,10 +199,6 @@ proof fn Batch.is_untouched(self, pool: Int, start: Int) {
 
   prove every l in 0..lanes { @gauge(pool, start).litres(l, -1) == 0 } by {
     @gauge(pool, start).stays_empty(l, -1)
-  }
-
-  prove every l in 0..lanes { @gauge(pool + 1, start).flow(l, -1) == 0 } by {
-    @gauge(pool, start).drains(l, -1)
   }
 }
 
@@ -261,18 +224,7 @@ proof fn Batch.arrives(self, found: [PackedLag], lane: Int, pool: Int, start: In
     found[cell] == no_arrival and @is_right(cell, no_arrival)
   }
 
-  unfold @is_found_above(found, pool, start)
-  cell_at(lane, pool, @sizes.size, @chain.size)
-  prove every other in 0..found.size {
-    if column_of(other, @chain.size) == lane and pool_of(other, @chain.size) == pool {
-      other == cell
-    }
-  } by {
-    place_of(other, @sizes.size, @chain.size)
-  }
-
   outflow.gives_lag(lane, @watch, step)
-  unfold lag_in(cell, @chain, @sizes, @watch)
 }
 
 proof fn Batch.passes_pool(
@@ -298,18 +250,6 @@ proof fn Batch.passes_pool(
     }
 
   claim @is_found_above(found, pool + 1, start)
-
-  unfold @is_found_above(so_far, pool, start)
-  prove every cell in 0..found.size {
-    if pool_of(cell, @chain.size) == pool { @is_up_to_date(cell, found[cell], start + slice_steps) }
-  } by {
-    place_of(cell, @sizes.size, @chain.size)
-    @gauge(pool + 1, start).carries_over(slice_steps, column_of(cell, @chain.size))
-    unfold @is_pending(cell, start)
-    unfold @is_pending(cell, start + slice_steps)
-  }
-
-  unfold @is_found_above(found, pool + 1, start)
 }
 
 // The slice stopped at `end`, or else at a check that's still dry.
@@ -326,11 +266,8 @@ proof fn Batch.ends_slice(
   require @is_found_above(found, stop, start), @is_too_late(end, start)
   require stop == end or every l in 0..lanes { after[l] == 0 }
   claim @is_found_by(found, start + slice_steps)
-  claim every l in 0..lanes { @gauge(stop, start + slice_steps).flow(l, -1) == after[l] } by {
-    @gauge(stop, start).carries_over(slice_steps, l)
-  }
+  claim every l in 0..lanes { @gauge(stop, start + slice_steps).flow(l, -1) == after[l] }
 
-  unfold @is_found_above(found, stop, start)
   prove every cell in 0..found.size {
     if pool_of(cell, @chain.size) >= stop { @is_up_to_date(cell, found[cell], start + slice_steps) }
   } by {
@@ -341,20 +278,11 @@ proof fn Batch.ends_slice(
     } else {
       @gauge(stop, start).carries_over(slice_steps, lane)
       @lessens(stop, pool_of(cell, @chain.size) + 1, start + slice_steps, lane, -1)
-      unfold @is_pending(cell, start + slice_steps)
     }
   }
-
-  unfold @is_found_by(found, start + slice_steps)
 }
 
 proof fn Batch.drops_settled(self, moving: [BatchPool], first: Int, end: Int, start: Int) {
   require moving.size > 0, moving[0].is_settled(), @is_moving(moving, first, end, start)
   claim @is_moving(moving[1..], first + 1, end, start)
-
-  if first < end {
-    prove @has_pool(moving[0], first + 0, start)
-    unfold @has_pool(moving[0], first, start)
-    prove @is_full(first + 1, start)
-  }
 }

@@ -110,15 +110,6 @@ proof fn filling_is_right(lane: Lane, wait: Int, start: Int, stride: Int) {
   } else {
     filled.latest == lane.latest
   }
-
-  unfold lane.filled(wait, start, stride)
-  if filled.room < 0 {
-    if wait < stride and lane.excess * wait <= lane.room {
-      prove wait <= quiet < stride
-    } else {
-      prove lane.excess > 0 and 0 <= quiet < wait
-    }
-  }
 }
 
 spec fn has_strides(rows: [Row], gauge: Gauge, stride: Steps, count: Int, gap: Row) -> Bool {
@@ -150,9 +141,6 @@ proof fn one_more_stride(
   }
 
   claim has_strides(rows, gauge, stride, done + 1, gap)
-
-  unfold has_strides(before, gauge, stride, done, old_gap)
-  unfold has_strides(rows, gauge, stride, done + 1, gap)
 }
 
 proof fn all_strides(rows: [Row], gauge: Gauge, stride: Steps, gap: Row) {
@@ -162,8 +150,6 @@ proof fn all_strides(rows: [Row], gauge: Gauge, stride: Steps, gap: Row) {
   claim has_times(rows, gauge, stride, lowest(gap))
   claim if highest(rows[slice_steps / stride]) < 0 { is_steady(gauge) }
 
-  unfold has_strides(rows, gauge, stride, slice_steps / stride, gap)
-  prove has_times(rows, gauge, stride, lowest(gap))
   prove every l in 0..lanes {
     rows[slice_steps / stride][l] >= 0 or gauge.flow(l, slice_steps - 1) == gauge.flow(l, -1)
   } by {
@@ -189,9 +175,6 @@ proof fn row_is_latest(rows: [Row], gauge: Gauge, stride: Steps, gap: Steps, lan
   if row > 0 {
     earlier = Int(rows[row - 1][lane])
     row_is_latest(rows, gauge, stride, gap, lane, row - 1)
-    prove is_stride(gauge, lane, (row - 1) * stride, stride, earlier, latest)
-      and are_apart(earlier, latest, gap)
-    unfold is_stride(gauge, lane, (row - 1) * stride, stride, earlier, latest)
     if latest != earlier {
       gauge.never_falls(lane, max(earlier, -1), max(latest - gap, -1))
       gauge.never_falls(lane, max(latest - gap, -1), latest - 1)
@@ -223,13 +206,9 @@ proof fn wait_is_right(
 
   last = start + stride - 1
   from = at * inflow_stride
-  prove at < slice_steps / inflow_stride and from <= last < from + inflow_stride
   earlier = Int(rows[at][lane])
   later = Int(rows[at + 1][lane])
   row_is_latest(rows, gauge, inflow_stride, stride, lane, at)
-  prove is_stride(gauge, lane, from, inflow_stride, earlier, later)
-    and are_apart(earlier, later, stride)
-  unfold is_stride(gauge, lane, from, inflow_stride, earlier, later)
   gauge.never_falls(lane, start - 1, last)
   gauge.never_falls(lane, last, from + inflow_stride - 1)
   if later > last {
@@ -296,15 +275,12 @@ proof fn follows_stride(
 
     gauge.fills(lane, step)
     litres = gauge.litres(lane, step)
-    prove litres == held + gain_in(steps, excess, wait) - max(steps - 1 - quiet, 0)
-    gauge.drains(lane, step)
     gauge.below().never_falls(lane, step - 1, step)
     ladder.climbs_at(gauge.drain_rate(), outflow, litres)
     if steps <= quiet {
       mul_monotonic(steps, quiet, excess)
     } else if outflow < max_size {
       if excess > 0 { mul_monotonic(1, excess, stride - steps) }
-      prove litres < ladder.rung_above(outflow + 1)
       ladder.climbs_at(gauge.drain_rate(), outflow + 1, litres)
     }
   }
@@ -349,30 +325,15 @@ proof fn pass_is_right(
     wait = pass.wait(l)
     filled = first.at(l).filled(wait, start, stride)
     quiet = if filled.room < 0 { filled.latest - start } else { stride }
-    outflow = gauge.below().flow(l, start - 1)
     wait_is_right(inflow, gauge, inflow_stride, start, stride, l)
     filling_is_right(first.at(l), wait, start, stride)
     prove last.at(l) == filled.aimed(ladder, first.latest[l], start + stride)
-    unfold filled.aimed(ladder, first.latest[l], start + stride)
-    unfold ladder.rung_above(outflow + 1)
-    unfold ladder.spare_above(outflow + 1)
     follows_stride(ladder, gauge, l, start, stride, wait, quiet, stride)
     follows_stride(ladder, gauge, l, start, stride, wait, quiet, quiet)
     if quiet < stride {
       follows_stride(ladder, gauge, l, start, stride, wait, quiet, quiet + 1)
     }
-
-    unfold is_stride(gauge.below(), l, start, stride, first.latest[l], last.latest[l])
   }
-}
-
-proof fn gain_fits(peak: Int, stride: Steps) {
-  require peak >= 0, stride * peak <= planned_gain
-  claim (peak + slice_steps / stride) << max((stride - 1).bit_width(), 1) <= max_gain
-
-  bits = max((stride - 1).bit_width(), 1)
-  prove 1 << bits <= 2 * stride
-  mul_monotonic(1 << bits, 2 * stride, peak + slice_steps / stride)
 }
 
 proof fn stays_settled(pool: BatchPool, gauge: Gauge) {
@@ -390,10 +351,6 @@ proof fn stays_settled(pool: BatchPool, gauge: Gauge) {
 proof fn steady_as_times(rows: [Row], gauge: Gauge) {
   require is_intact(rows), is_steady(gauge), every l in 0..lanes { rows[1][l] == not_yet }
   claim has_times(rows, gauge, slice_steps, slice_steps)
-
-  prove every l in 0..lanes { is_stride(gauge, l, 0, slice_steps, not_yet, not_yet) } by {
-    unfold is_stride(gauge, l, 0, slice_steps, not_yet, not_yet)
-  }
 }
 
 proof fn no_counts_is_steady(counts: [Row], gauge: Gauge, steps: Int) {
@@ -403,11 +360,7 @@ proof fn no_counts_is_steady(counts: [Row], gauge: Gauge, steps: Int) {
   }
 
   claim every l in 0..lanes { gauge.flow(l, steps - 1) == gauge.flow(l, -1) } by {
-    if steps > 0 {
-      no_counts_is_steady(counts, gauge, steps - 1)
-      prove counts[steps - 1][l] == rise_in(gauge, l, steps - 1)
-      unfold rise_in(gauge, l, steps - 1)
-    }
+    if steps > 0 { no_counts_is_steady(counts, gauge, steps - 1) }
   }
 
   decreases steps
@@ -452,9 +405,6 @@ proof fn starts_step(
   claim is_climbing(ladder, gauge, lane, step, room - raised, spare, 0)
 
   gauge.fills(lane, step)
-  gauge.below().never_falls(lane, step - 1, step)
-  unfold rise_in(gauge, lane, step)
-  unfold is_climbing(ladder, gauge, lane, step, room - raised, spare, 0)
 }
 
 proof fn climbs_rung(
@@ -475,12 +425,7 @@ proof fn climbs_rung(
   claim is_climbing(ladder, gauge, lane, step, next_room, next_spare, count + 1)
 
   outflow = gauge.below().flow(lane, step - 1) + count
-  unfold is_climbing(ladder, gauge, lane, step, room, spare, count)
-  gauge.drains(lane, step)
   ladder.climbs_at(gauge.drain_rate(), outflow, gauge.litres(lane, step))
-  unfold ladder.rung_above(outflow + 1)
-  unfold ladder.spare_above(outflow + 1)
-  unfold is_climbing(ladder, gauge, lane, step, next_room, next_spare, count + 1)
 }
 
 proof fn ends_step(
@@ -499,12 +444,5 @@ proof fn ends_step(
   claim count == rise_in(gauge.below(), lane, step), excess >= 0, room <= max_room
   claim is_lane_at(ladder, gauge, lane, step + 1, room, spare, excess)
 
-  unfold is_climbing(ladder, gauge, lane, step, room, spare, count)
   gauge.drains(lane, step)
-  ladder.climbs_at(
-    gauge.drain_rate(),
-    gauge.below().flow(lane, step - 1) + count,
-    gauge.litres(lane, step),
-  )
-  unfold rise_in(gauge.below(), lane, step)
 }
