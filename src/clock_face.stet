@@ -9,10 +9,11 @@ pub const longest_clock = "8760:00:00".size
 pub spec fn clock_text(step: Step) -> [u8] {
   opaque
 
-  minutes = step / 60 % 60
-  seconds = step % 60
-  signed_decimal(step / steps_per_hour)
-    + [':', digit(minutes / 10), digit(minutes), ':', digit(seconds / 10), digit(seconds)]
+  signed_decimal(step / 3600) + ":" + two_digits(step / 60 % 60) + ":" + two_digits(step % 60)
+}
+
+spec fn two_digits(number: Int) -> [u8] {
+  signed_decimal(number / 10) + signed_decimal(number % 10)
 }
 
 pub fn clock(step: Step) -> List<u8> {
