@@ -7,7 +7,7 @@ import masks
 import cpu/simd512
 import ./batch_pool { BatchPool }
 import ./gauge { Gauge, delay_at }
-import ./ladder { Ladder, max_size }
+import ./ladder { Ladder, max_size, max_spacing }
 import ./model { cell_at, column_of, has_lags, lag_in, place_of, pool_of }
 import ./pools { Flow, PackedLag, Pool, Step, Watch, no_arrival, one, pack, unpack }
 import ./rises { Rises, is_intact, is_steady, slice_steps }
@@ -49,6 +49,10 @@ pub fn is_worthwhile(chain: [Pool], sizes: [Flow]) -> Bool {
 pub fn find_lags(chain: [Pool], sizes: [Flow], watch: Watch, edit found: [PackedLag]) -> Bool {
   require found.size == sizes.size * chain.size
   claim if result { has_lags(found, chain, sizes, watch) }
+  claim if 1 <= sizes.size <= lanes and are_quick_enough(chain) {
+    result == sizes.all(size => watch.threshold <= size <= max_size)
+  }
+
   claim terminates
 
   if sizes.is_empty() or sizes.size > lanes { return false }
@@ -59,8 +63,16 @@ pub fn find_lags(chain: [Pool], sizes: [Flow], watch: Watch, edit found: [Packed
   true
 }
 
+spec fn are_quick_enough(chain: [Pool]) -> Bool {
+  every pool in chain { one / pool.drain_rate < max_spacing }
+}
+
 fn reaches_within(chain: [Pool], horizon: Step) -> List<Reach>? {
-  claim if result is some(within) { are_reaches(within, chain, horizon) }
+  claim if result is some(within) {
+    are_reaches(within, chain, horizon)
+  } else {
+    not are_quick_enough(chain)
+  }
 
   var reaches = List<Reach>(), delay = 0
   for at, pool in chain {

@@ -1,6 +1,5 @@
 import sim
 import ./fast
-import ./ladder { max_spacing }
 import ./pools { max_hours, one, steps_per_hour }
 import ./samples { QuickCanal, SmallThreshold }
 

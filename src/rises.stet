@@ -198,7 +198,7 @@ pub simd fn Rises.counts_to_times(edit self, gauge: ProofOnly<Gauge>) {
     every l in 0..lanes { row[l] <= 1 }
   }
 
-  claim @are_of(gauge)
+  claim @are_of(gauge), @form is :times(_, _)
 
   simd512.enable()
   spec counts = @rows
