@@ -21,6 +21,8 @@ SPEC.md gives no equations, units or limits, so these were decided here. README.
 4. If I don't move the headgate, nothing arrives at any turnout.
 5. I'm never told that water arrives before a wave could have travelled that far.
 6. A bigger change never arrives later than a smaller one.
+7. A change of at least the threshold reaches every turnout in the end.
+8. My turnout's line shows the lags at my own pool, and the lines go from the headgate down.
 
 ## Other rules that a user would notice
 - The columns start at `--from`, and the last is `--to` only if `--by` lands on it.

@@ -69,7 +69,7 @@ square: this bench takes about 10 seconds, and `--pools 2000` about 6 minutes.
 ## Large tables
 A table routes each size of change once, on all cores. Where it's quicker, the fast stepper takes 64
 changes side by side in vector lanes (src/batch.stet), in strides of as many seconds as pass between
-one L/s and the next. The bench doesn't time that.
+one L/s and the next. The bench doesn't time that, but test/batch_speed.sh does.
 
 For 300 pools and 1,501 columns, from -5,000 to +10,000 L/s, on four cores of a shared machine:
 
@@ -84,24 +84,41 @@ about 28,000 times its `routing` or more. The lags are the same either way.
 
 ## What's proved, and what's tested
 Proved, for all pools, flow changes and options within the limits:
-- For one change at a time, the fast stepper's lags are the reference's, entry for entry.
-- No fixed-point intermediate overflows, in setting up a pool or in routing one change at a time.
-- In those lags:
-  - They never decrease going downstream, and nothing arrives below a pool that it hasn't reached.
+- Each column of the table has the reference stepper's lags for its change, entry for entry,
+  whichever stepper builds it, in batches or one change at a time.
+- Those are the lags of the model above, as src/model.stet writes it in equations. A pool's crossing
+  time and routing / storage are rounded to the nearest.
+- No fixed-point intermediate overflows, in setting up a pool or in any routing. Two subtractions in
+  a batch are meant to wrap, each as a way to compare, and the proofs cover them.
+- In every table:
+  - Lags never decrease going downstream, and nothing arrives below a pool that it hasn't reached.
   - A change of zero, or any below the threshold, gives no arrival.
-  - None is shorter than the sum of the crossing times down to that pool.
+  - No lag is shorter than the sum of the crossing times down to that pool.
+  - A bigger change never arrives later than a smaller one, whether each is a rise or a cut.
+  - A change of at least the threshold arrives. Each pool adds at most its crossing time and one
+    time constant for each bit of the threshold, which is four at 10 L/s. The time constant is
+    storage / routing, from the fixed-point number, rounded up to a second. A lag is only missing if
+    `--hours` ends before that total.
+- Each row that's read from the file becomes the next pool, with that row's numbers and turnout. So
+  the turnouts are in the order of their pools.
+- The columns are the changes from `--from` to `--to`, in steps of `--by`.
+- There's a line for each turnout, in that order, with its name and its own pool's lags. Each lag is
+  written in hours, minutes and seconds, or as `none` or `>`, under its change's heading.
+
+The proofs take the compiler, the claims of Stet's libraries, and enough memory for granted. They
+start from the parsed options and the file's decoded rows, and stop where a line's name and cells
+are handed over to be written.
 
 Only tested:
-- That a batch's lags are the reference's, and that each column of the table gets its own change's
-  lags. So the rules above are only tested of the table as a whole, whichever stepper builds it.
-- That the reference follows the model above, including how a pool's numbers are rounded. It's
-  compared with cases worked by hand, a separately written model, and the exact solution for equal
-  pools.
-- That a bigger change never arrives later, and that any change of at least the threshold arrives in
-  the end.
-- Reading the file and the options, matching turnouts to pools, printing the table, and the bench.
+- That the equations say what the words above do. The reference is compared with cases worked by
+  hand, a separately written model, and the exact solution for equal pools.
+- Reading the file's cells and the options, passing on `--wave-speed`, the messages and the exit
+  codes.
+- Making a name safe to print, padding it, and writing the lines out.
+- The bench.
+- Speed. test/batch_speed.sh fails unless a change in a batch is 20 times as quick as one alone, or
+  8 times with AVX2. It only times the vector code that the machine runs, and is skipped if that has
+  neither. test/bench.sh checks that the fast stepper is 10 times as quick as the reference.
 
 Checked at run time:
-- That nothing overflows in a batch, where the compiler hasn't ruled it out. Two subtractions there
-  are meant to wrap, each as a way to compare.
-- That a turnout's pool is in the table.
+- That the count of the table's cells doesn't overflow. No memory could hold such a table.

@@ -1,4 +1,4 @@
-// The reference stepper, which advances one step at a time. It defines what every lag should be.
+// The reference stepper, which advances one step at a time. It's the plain way to the model's lags.
 import ./model { Run, outflow_of }
 import ./pools { Flow, FlowChange, Lag, Level, Pool, Rise, Step, Watch }
 import ./pools {
