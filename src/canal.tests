@@ -61,3 +61,14 @@ test "a damaged file is refused, or has a pool for each of its turnouts" (positi
   canal = parse(bytes.utf8_lossy(), 1.5) catch _ { return }
   expect canal.turnouts.all(turnout => turnout.pool < canal.chain.size)
 }
+
+test "two ditto marks don't hide the pool between them" {
+  text = """
+    turnout,length_m,storage_m2,routing,notes
+    Mill,2400,14400,12,lined
+    Orchard,3100,18600,11.5,"
+    ,900,5000,10,"
+    Sand Hollow,4200,21000,9,earth
+    """
+  expect refusal(text) == "a quote runs on over the next pool's row, on line 3"
+}
