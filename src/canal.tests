@@ -72,3 +72,36 @@ test "two ditto marks don't hide the pool between them" {
     """
   expect refusal(text) == "a quote runs on over the next pool's row, on line 3"
 }
+
+// Turns each line's cells round, so that any column can come first or last.
+fn rotated(lines: [Text], places: Size) -> Text {
+  lines
+    .map(line => {
+      cells = line.split(',').list()
+      (cells[places..].map(cell => "{cell}") + cells[..places].map(cell => "{cell}")).join(",")
+    })
+    .join("\n")
+}
+
+test "wherever two stray quotes fall, the file is refused or keeps all of its pools" {
+  text = rotated(
+    ["turnout,length_m,storage_m2,routing,notes", "A,3,4,.5,", ",6, 9,1e-3,x", "B,9,2,1,y"],
+    each(0..5),
+  )
+  chain = parse(text, 1.5).chain
+  for close in 0..=text.size {
+    for open in 0..=close {
+      canal = parse("{text[..open]}\"{text[open..close]}\"{text[close..]}", 1.5) catch _ {
+        continue
+      }
+
+      expect canal.chain == chain
+    }
+  }
+}
+
+test "a note may have commas, numbers and several lines" {
+  note = each("lined 1998, 2004, 2011, 2019, 2026", "1998\n2004\n2011", "Ann, Bo, Cy,\nDi, or Ed")
+  expect parse("turnout,length_m,storage_m2,routing,notes\nA,3,4,1,\"{note}\"", 1.5)
+    == parse("{header}A,3,4,1", 1.5)
+}
