@@ -17,13 +17,17 @@ data Row { turnout: Text?, length: Length, storage: Storage, routing: Routing }
 
 Row is csv.Csv { length as "length_m", storage as "storage_m2" }
 
-pub type Problem = drains_too_fast(line: Size) | no_turnouts
+const numbers_per_pool = 3
+const cell_ends = ascii_set(",\n")
+
+pub type Problem = drains_too_fast(line: Size) | hides_a_row(line: Size) | no_turnouts
 
 Problem is Shown {
   fn text(self) -> LogLine {
     match self {
       :drains_too_fast(line) =>
         "routing: must be at most storage_m2, or the pool drains within a step, on line {line}"
+      :hides_a_row(line) => "a quote runs on over the next pool's row, on line {line}"
       :no_turnouts => "no pool has a turnout"
     }
   }
@@ -60,7 +64,9 @@ pub fn parse(text: Str, speed: WaveSpeed) -> Canal {
 
   var canal = Canal.new(), reader = csv.named_reader(text, ',')
   reader.rename_columns(name => name.trim())
+  if hides_a_row(reader.names) { fail Problem.hides_a_row(reader.line) }
   while reader.next() {
+    if hides_a_row(reader.row) { fail Problem.hides_a_row(reader.line) }
     row = read_row(reader)
     pool = Pool.of(row.length, row.storage, row.routing, speed)
       else fail Problem.drains_too_fast(reader.line)
@@ -73,4 +79,15 @@ pub fn parse(text: Str, speed: WaveSpeed) -> Canal {
 
 fn read_row(reader: csv.Reader) -> Row {
   reader.decode<Row>(csv.RecordOptions { trim_cells: true })
+}
+
+// Two stray quotes, such as ditto marks, make one cell of all that's between them. If they're in
+// the same column, that's valid CSV, and the cell has a whole row's commas and its pool's numbers.
+fn hides_a_row(cells: [Text]) -> Bool {
+  cells.any(cell => {
+    cell.has('\n')
+      and cell.count(",") >= cells.size - 1
+      and cell.split_in(cell_ends).filter(piece => piece.trim().to_float() is not none).size
+        >= numbers_per_pool
+  })
 }
