@@ -105,3 +105,10 @@ test "a note may have commas, numbers and several lines" {
   expect parse("turnout,length_m,storage_m2,routing,notes\nA,3,4,1,\"{note}\"", 1.5)
     == parse("{header}A,3,4,1", 1.5)
 }
+
+test "other columns are ignored, even if they have the same name" {
+  expect parse(
+    "turnout,notes,length_m,storage_m2,routing,{each("notes,", " , ")}\nA,x,3,4,1,y,z",
+    1.5,
+  ) == parse("{header}A,3,4,1", 1.5)
+}
