@@ -112,3 +112,68 @@ test "other columns are ignored, even if they have the same name" {
     1.5,
   ) == parse("{header}A,3,4,1", 1.5)
 }
+
+table OtherHeading | text: Str {
+  notes            | "notes"
+  capital          | "Routing"
+  field            | "length"
+  blank            | ""
+}
+
+table Padding | text: Str {
+  tight       | ""
+  space       | " "
+  mixed       | " \t "
+}
+
+data OtherColumn { heading: OtherHeading, place: u8 }
+data CellStyle { left: Padding, right: Padding }
+
+// Writes the cells in each of the styles in turn.
+fn styled(rows: [List<Text>], styles: [CellStyle]) -> Text {
+  var text = "", written = 0
+  for row in rows {
+    for column, cell in row {
+      style = styles[written % styles.size]
+      text.add("{style.left.text}{cell}{style.right.text}")
+      text.add(if column < row.size - 1 { "," } else { "\n" })
+      written += 1
+    }
+  }
+
+  text
+}
+
+test "neither other columns nor the cells' style changes the canal" (
+  others: List<OtherColumn>,
+  style: CellStyle,
+  more_styles: List<CellStyle>,
+) {
+  var rows: List<List<Text>> = [
+    ["turnout", "length_m", "storage_m2", "routing"],
+    ["Mill Lateral", "3000", "8192", "8"],
+    ["", "150", "16", "0.5"],
+  ]
+  for other in others {
+    at = Int(other.place) % (rows[0].size + 1)
+    for line, edit row in rows {
+      row.insert(at, if line == 0 { "{other.heading.text}" } else { "7" })
+    }
+  }
+
+  expect parse(styled(rows, [style] + more_styles), 1.5)
+    == parse("{header}Mill Lateral,3000,8192,8\n,150,16,0.5", 1.5)
+}
+
+test "one of the canal's own columns can't be given twice" {
+  name = each("turnout", "length_m", "storage_m2", "routing")
+  expect refusal("turnout,length_m,storage_m2,routing,{each("", " ")}{name}\nA,3,4,1,2")
+    == "two columns have the same name, on line 1"
+}
+
+test "a file that isn't CSV is refused, with the line" {
+  expect refusal("{header}A,1,1,1\n\"B,1,1,1\nC,1,1,1\n")
+    .starts_with("a quote isn't closed, on line 3")
+  expect refusal("{header}\"A\nB\",1,1,1\n12\" pipe,1,1,1\n")
+    .starts_with("an unquoted cell contains a quote, on line 4")
+}
