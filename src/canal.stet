@@ -1,5 +1,6 @@
 // Reads a canal from CSV, which has a row for each pool, from the headgate down.
 import csv
+import system
 import ./pools { Length, Pool, Routing, Storage, WaveSpeed }
 
 pub type Canal { pub readonly chain: List<Pool>, pub readonly turnouts: List<Turnout> }
@@ -17,10 +18,16 @@ data Row { turnout: Text?, length: Length, storage: Storage, routing: Routing }
 
 Row is csv.Csv { length as "length_m", storage as "storage_m2" }
 
+// Other columns may share a heading. `check_header` sees that a Row's own don't.
+const file_format = csv.Options {
+  header_rules: csv.HeaderRules { duplicate_names: :first },
+  max_row_bytes: system.no_limit,
+}
+
 const numbers_per_pool = 3
 const cell_ends = ascii_set(",\n")
 
-pub type Problem = drains_too_fast(line: Size) | hides_a_row(line: Size) | no_turnouts
+pub type Problem = drains_too_fast(line: Int) | hides_a_row(line: Int) | no_turnouts
 
 Problem is Shown {
   fn text(self) -> LogLine {
@@ -62,22 +69,50 @@ pub fn parse(text: Str, speed: WaveSpeed) -> Canal {
       and Pool.of(row.length, row.storage, row.routing, speed) == pool
   }
 
-  var canal = Canal.new(), reader = csv.named_reader(text, ',')
-  reader.rename_columns(name => name.trim())
-  if hides_a_row(reader.names) { fail Problem.hides_a_row(reader.line) }
-  while reader.next() {
-    if hides_a_row(reader.row) { fail Problem.hides_a_row(reader.line) }
+  var canal = Canal.new(), reader = csv.named_line_reader_with(file_format)
+  for line in text.lines() {
+    if not add_line(edit reader, line) { continue }
     row = read_row(reader)
     pool = Pool.of(row.length, row.storage, row.routing, speed)
       else fail Problem.drains_too_fast(reader.line)
     canal.add_pool(pool, row.turnout)
   }
 
+  if reader.end() is :invalid(kind) { fail csv_error(kind, reader.error_line()) }
   if canal.turnouts.is_empty() { fail Problem.no_turnouts }
   canal
 }
 
-fn read_row(reader: csv.Reader) -> Row {
+// Returns true if the line ends a pool's row.
+fn add_line(edit reader: csv.LineReader, line: Str) -> Bool {
+  had_header = not reader.names.is_empty()
+  match reader.add_line(line) {
+    :row => {
+      if hides_a_row(reader.row) { fail Problem.hides_a_row(reader.line) }
+      true
+    }
+    :need_input => {
+      if not had_header { check_header(reader.names, reader.line) }
+      false
+    }
+    :invalid(kind) => fail csv_error(kind, reader.error_line())
+  }
+}
+
+fn check_header(headings: [Text], line: Int) {
+  if hides_a_row(headings) { fail Problem.hides_a_row(line) }
+  for name in csv.column_names<Row>() {
+    if headings.count(heading => heading.trim() == name) > 1 {
+      fail csv_error(:duplicate_column, line)
+    }
+  }
+}
+
+fn csv_error(kind: csv.ErrorKind, line: Int) -> csv.ParseError {
+  csv.ParseError { kind, line: Size.of(line) else panic("a line's number is within the text") }
+}
+
+fn read_row(reader: csv.LineReader) -> Row {
   reader.decode<Row>(csv.RecordOptions { trim_cells: true })
 }
 
