@@ -177,3 +177,10 @@ test "a file that isn't CSV is refused, with the line" {
   expect refusal("{header}\"A\nB\",1,1,1\n12\" pipe,1,1,1\n")
     .starts_with("an unquoted cell contains a quote, on line 4")
 }
+
+test "spaces around a quoted cell don't count" {
+  expect parse(
+    "length_m, turnout,      storage_m2, routing\n3,        \"Ash, east\" , 4,          1",
+    1.5,
+  ) == parse("{header}\"Ash, east\",3,4,1", 1.5)
+}
