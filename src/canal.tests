@@ -127,7 +127,7 @@ table Padding | text: Str {
 }
 
 data OtherColumn { heading: OtherHeading, place: u8 }
-data CellStyle { left: Padding, right: Padding }
+data CellStyle { left: Padding, right: Padding, is_quoted: Bool }
 
 // Writes the cells in each of the styles in turn.
 fn styled(rows: [List<Text>], styles: [CellStyle]) -> Text {
@@ -135,7 +135,8 @@ fn styled(rows: [List<Text>], styles: [CellStyle]) -> Text {
   for row in rows {
     for column, cell in row {
       style = styles[written % styles.size]
-      text.add("{style.left.text}{cell}{style.right.text}")
+      quote = if style.is_quoted { "\"" } else { "" }
+      text.add("{style.left.text}{quote}{cell}{quote}{style.right.text}")
       text.add(if column < row.size - 1 { "," } else { "\n" })
       written += 1
     }
