@@ -20,6 +20,7 @@ Row is csv.Csv { length as "length_m", storage as "storage_m2" }
 
 // Other columns may share a heading. `check_header` sees that a Row's own don't.
 const file_format = csv.Options {
+  leniency: csv.Leniency { trim_around_quotes: true },
   header_rules: csv.HeaderRules { duplicate_names: :first },
   max_row_bytes: system.no_limit,
 }

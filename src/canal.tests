@@ -87,7 +87,7 @@ test "wherever two stray quotes fall, the file is refused or keeps all of its po
   text = rotated(
     ["turnout,length_m,storage_m2,routing,notes", "A,3,4,.5,", ",6, 9,1e-3,x", "B,9,2,1,y"],
     each(0..5),
-  )
+  ).replace(",", each(",", " , "))
   chain = parse(text, 1.5).chain
   for close in 0..=text.size {
     for open in 0..=close {
