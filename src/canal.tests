@@ -185,3 +185,9 @@ test "spaces around a quoted cell don't count" {
     1.5,
   ) == parse("{header}\"Ash, east\",3,4,1", 1.5)
 }
+
+test "a name that's only white space, of any kind, is no turnout" {
+  space = each("\u{a0}", "\u{3000}", " \u{a0}\t", "\n")
+  expect parse("{header}\"{space}\",3,4,1\n\"{space}Mill{space}\",9,9,1", 1.5)
+    == parse("{header},3,4,1\nMill,9,9,1", 1.5)
+}
