@@ -27,7 +27,9 @@ SPEC.md gives no equations, units or limits, so these were decided here. README.
 ## Other rules that a user would notice
 - The columns start at `--from`, and the last is `--to` only if `--by` lands on it.
 - A canal with no turnout is refused. Two turnouts may have the same name.
-- The file's columns may be in any order. Other columns, and spaces around a cell, are ignored.
+- The file's columns may be in any order. Other columns are ignored, and so are spaces and tabs
+  around a cell, quoted or not. Around a turnout's name, so is any white space, such as a no-break
+  space.
 - Other columns may share a heading, but the canal's own four may each come only once.
 - A quoted cell may run over several lines, but is refused if it has as many commas as a row and
   three numbers on their own. Two stray quotes, such as ditto marks, do that to a pool's row.

@@ -1,6 +1,7 @@
 // Reads a canal from CSV, which has a row for each pool, from the headgate down.
 import csv
 import system
+import unicode
 import ./pools { Length, Pool, Routing, Storage, WaveSpeed }
 
 pub type Canal { pub readonly chain: List<Pool>, pub readonly turnouts: List<Turnout> }
@@ -114,7 +115,11 @@ fn csv_error(kind: csv.ErrorKind, line: Int) -> csv.ParseError {
 }
 
 fn read_row(reader: csv.LineReader) -> Row {
-  reader.decode<Row>(csv.RecordOptions { trim_cells: true })
+  row = reader.decode<Row>(csv.RecordOptions { trim_cells: true })
+
+  // That only trims spaces and tabs, and a cell that looks blank may hold a no-break space.
+  name = unicode.trim(row.turnout else "")
+  Row { ..row, turnout: if name.is_empty() { none } else { name } }
 }
 
 // Two stray quotes, such as ditto marks, make one cell of all that's between them. If they're in
