@@ -62,7 +62,7 @@ pub fn Canal.add_pool(edit self, pool: Pool, turnout: Text?) {
 pub fn parse(text: Str, speed: WaveSpeed) -> Canal {
   // Each row that's read becomes the next pool, with that row's own numbers and turnout.
   claim if succeeds {
-    result.chain.size == read_row.calls.size and result.turnouts.size > 0
+    result.is_made_of(read_row.calls, speed) and result.turnouts.size > 0
   }
 
   claim before Canal.add_pool(_, pool, turnout) {
@@ -73,6 +73,8 @@ pub fn parse(text: Str, speed: WaveSpeed) -> Canal {
 
   var canal = Canal.new(), reader = csv.named_line_reader_with(file_format)
   for line in text.lines() {
+    invariant canal.is_made_of(read_row.calls, speed)
+
     if not add_line(edit reader, line) { continue }
     row = read_row(reader)
     pool = Pool.of(row.length, row.storage, row.routing, speed)
@@ -83,6 +85,20 @@ pub fn parse(text: Str, speed: WaveSpeed) -> Canal {
   if reader.end() is :invalid(kind) { fail csv_error(kind, reader.error_line()) }
   if canal.turnouts.is_empty() { fail Problem.no_turnouts }
   canal
+}
+
+spec fn Canal.is_made_of(self, reads: [CallOf<read_row>], speed: WaveSpeed) -> Bool {
+  @chain.size == reads.size
+    and every at, call in reads {
+      call.result is some(row)
+        and Pool.of(row.length, row.storage, row.routing, speed) == @chain[at]
+        and if row.turnout is some(name) { @turnouts.has(Turnout { name, pool: at }) }
+    }
+    and every turnout in @turnouts {
+      turnout.pool < reads.size
+        and reads[turnout.pool].result is some(row)
+        and row.turnout == turnout.name
+    }
 }
 
 // Returns true if the line ends a pool's row.

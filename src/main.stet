@@ -49,8 +49,10 @@ fn TableOptions.changes(self) -> List<FlowChange> {
 
 fn print_table(file: Path?, options: TableOptions) -> u8 {
   // What's laid out is the table for the canal that was read, and for the options.
-  claim before lag_table.build(_, chain, changes, watch) {
+  claim before canal.parse(_, speed) { speed == options.wave_speed }
+  claim before lag_table.build(stepper, chain, changes, watch) {
     last canal.parse returned parsed
+      and stepper == options.stepper
       and chain == parsed.chain
       and changes == options.changes()
       and watch.threshold == options.threshold
