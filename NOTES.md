@@ -11,6 +11,9 @@ SPEC.md gives no equations, units or limits, so these were decided here. README.
   flow at the turnout has changed by a threshold, which is 10 L/s unless the operator sets it. A
   smaller change never arrives. A share of the change, such as a half, would give every change about
   the same lag in this model.
+- **Are whole L/s fine enough?** They make lags early at a threshold of 1 L/s, or for a change
+  that's barely above the threshold, by up to a fifth in README.md's examples. The table gives no
+  warning. The tool could refuse such options, or count finer flows, which would change most lags.
 - **Do turnouts take any of the change?** Here they keep their deliveries, and all of it passes on.
 - **What are the declared limits?** They're in README.md, and are meant to be beyond any real canal.
 
@@ -23,6 +26,7 @@ SPEC.md gives no equations, units or limits, so these were decided here. README.
 6. A bigger change never arrives later than a smaller one.
 7. A change of at least the threshold reaches every turnout in the end.
 8. My turnout's line shows the lags at my own pool, and the lines go from the headgate down.
+9. No pool in my file is left out of the canal without a word.
 
 ## Other rules that a user would notice
 - The columns start at `--from`, and the last is `--to` only if `--by` lands on it.
@@ -33,7 +37,9 @@ SPEC.md gives no equations, units or limits, so these were decided here. README.
 - Other columns may share a heading, but the canal's own four may each come only once.
 - A quoted cell may run over several lines, but is refused if it has as many commas as a row and
   three numbers on their own. Two stray quotes, such as ditto marks, do that to a pool's row.
-- A number with more decimal places than its limit allows is refused, and not rounded.
+- An empty line is skipped. A line of only spaces or commas is refused, since it may be a lost pool.
+- A number with more decimal places than its limit allows is refused, and not rounded. Zeros at the
+  end don't count.
 - Every pool adds at least a second, however small it is.
 - A change that arrives in the last second of `--hours` is listed with its lag.
 - The bench's threshold is 10 L/s, so it refuses a smaller `--change`.

@@ -25,8 +25,8 @@ after `--hours`.
 | `--hours` | how long to follow each change | 720 | 1 to 8,760 |
 | `--stepper` | `fast` or `reference` | `fast` | |
 
-The exit code is 1 for a mistake in the canal, 2 for a wrong option or a file that can't be read, and
-3 if the output couldn't be written.
+The exit code is 1 for a mistake in the canal, 2 for a wrong option or a file that can't be read, 3
+if the output couldn't be written, and 102 if the table doesn't fit in memory.
 
 ## The canal
 It's a CSV file, or `-` for standard input, with a row for each pool from the headgate down.
@@ -42,8 +42,16 @@ It's a CSV file, or `-` for standard input, with a row for each pool from the he
 A change crosses a pool in length / wave speed, to the nearest second. Each second, the pool then
 stores its inflow less its outflow. The outflow is routing / storage times the water stored, to the
 nearest L/s, and is the next pool's inflow. All of these count from the steady state before the gate
-moved, and routing / storage is a fixed-point number with 40 bits after the point. Since flows are
-whole L/s, a threshold of only a few L/s gives rougher lags.
+moved, and routing / storage is a fixed-point number with 40 bits after the point.
+
+Since flows are whole L/s, a threshold is reached half a litre a second early, and some lags are
+rough. Here's the last turnout's lag for a few cases, against the same model with no rounding:
+
+| Change | Threshold | The sample canal | 300 pools |
+|-:|-:|-:|-:|
+| 100 L/s | 10 L/s | 0.5% early | 0.4% late |
+| 11 L/s | 10 L/s | 8% early | 3% early |
+| 100 L/s | 1 L/s | 3% early | 20% early |
 
 The model is linear, so a cut has the same lags as a rise. It hasn't been compared with a real canal,
 and [NOTES.md](NOTES.md) lists what it assumes.
@@ -95,13 +103,14 @@ Proved, for all pools, flow changes and options within the limits:
   - A change of zero, or any below the threshold, gives no arrival.
   - No lag is shorter than the sum of the crossing times down to that pool.
   - A bigger change never arrives later than a smaller one, whether each is a rise or a cut.
-  - A change of at least the threshold arrives. Each pool adds at most its crossing time and one
-    time constant for each bit of the threshold, which is four at 10 L/s. The time constant is
-    storage / routing, from the fixed-point number, rounded up to a second. A lag is only missing if
-    `--hours` ends before that total.
+  - A change of at least the threshold arrives, if `--hours` is long enough. No lag is longer than
+    the sum, down to that pool, of the crossing times and one time constant for each bit of the
+    threshold, which is four at 10 L/s. A pool's time constant is storage / routing, from the
+    fixed-point number, rounded up to a second.
 - Each row that's read from the file becomes the next pool, with that row's numbers and turnout. So
-  the turnouts are in the order of their pools.
-- The columns are the changes from `--from` to `--to`, in steps of `--by`.
+  the turnouts are in the order of their pools. Finding the rows in the file is only tested.
+- The columns are the changes from `--from` to `--to`, in steps of `--by`. The table is built with
+  the threshold, wave speed, hours and stepper that were asked for.
 - There's a line for each turnout, in that order, with its name and its own pool's lags. Each lag is
   written in hours, minutes and seconds, or as `none` or `>`, under its change's heading.
 
@@ -112,8 +121,8 @@ are handed over to be written.
 Only tested:
 - That the equations say what the words above do. The reference is compared with cases worked by
   hand, a separately written model, and the exact solution for equal pools.
-- Reading the file's cells and the options, passing on `--wave-speed`, the messages and the exit
-  codes.
+- Reading the file's rows and cells, and noticing a row that stray quotes have hidden.
+- Reading the options, the messages and the exit codes.
 - Making a name safe to print, padding it, and writing the lines out.
 - The bench.
 - Speed. test/batch_speed.sh fails unless a change in a batch is 20 times as quick as one alone, or
@@ -122,3 +131,4 @@ Only tested:
 
 Checked at run time:
 - That the count of the table's cells doesn't overflow. No memory could hold such a table.
+- That the line number in a message about the file is in range.
