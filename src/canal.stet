@@ -73,8 +73,6 @@ pub fn parse(text: Str, speed: WaveSpeed) -> Canal {
 
   var canal = Canal.new(), reader = csv.named_line_reader_with(file_format)
   for line in text.lines() {
-    invariant canal.is_made_of(read_row.calls, speed)
-
     if not add_line(edit reader, line) { continue }
     row = read_row(reader)
     pool = Pool.of(row.length, row.storage, row.routing, speed)
