@@ -44,8 +44,8 @@ stores its inflow less its outflow. The outflow is routing / storage times the w
 nearest L/s, and is the next pool's inflow. All of these count from the steady state before the gate
 moved, and routing / storage is a fixed-point number with 40 bits after the point.
 
-Since flows are whole L/s, a threshold is reached half a litre a second early, and some lags are
-rough. Here's the last turnout's lag for a few cases, against the same model with no rounding:
+Since flows are rounded to whole L/s, some lags are rough. Here's how far off the last turnout's can
+be, against the same model with no rounding:
 
 | Change | Threshold | The sample canal | 300 pools |
 |-:|-:|-:|-:|
