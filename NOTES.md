@@ -1,45 +1,46 @@
 # Notes
 
 ## Open questions about the spec
-SPEC.md gives no equations, units or limits, so these were decided here. README.md has the details.
-
-- **Is the routing coefficient a pool's outflow for each metre of depth?** It's taken that way, in
-  m³/s per metre. A pool's length sets how long a wave takes to cross it, at one speed for the whole
-  canal. This model is linear, so closing the headgate has the same lags as opening it by as much,
-  and the flow before the change plays no part. A real check is a weir or a gate, and isn't linear.
-- **When has a change arrived?** It comes gradually, so this takes the first second at which the
-  flow at the turnout has changed by a threshold, which is 10 L/s unless the operator sets it. A
-  smaller change never arrives. A share of the change, such as a half, would give every change about
-  the same lag in this model.
-- **Are whole L/s fine enough?** They make lags early at a threshold of 1 L/s, or for a change
-  that's barely above the threshold, by up to a fifth in README.md's examples. The table gives no
-  warning. The tool could refuse such options, or count finer flows, which would change most lags.
-- **Do turnouts take any of the change?** Here they keep their deliveries, and all of it passes on.
-- **What are the declared limits?** They're in README.md, and are meant to be beyond any real canal.
+- **Should an orders file with nothing in it, not even a header, be refused?** It's taken to have no
+  orders, so the plan is only its headings. A pipe whose writer failed would look the same.
 
 ## Rules that must always hold
 1. The fast stepper's table is the reference stepper's, entry for entry.
 2. A change never reaches a turnout before it reaches one upstream.
 3. No flows or storages within the declared limits overflow the arithmetic.
-4. If I don't move the headgate, nothing arrives at any turnout.
+4. In the lag table, if I don't move the headgate, nothing arrives at any turnout.
 5. I'm never told that water arrives before a wave could have travelled that far.
-6. A bigger change never arrives later than a smaller one.
+6. In the lag table, a bigger change never arrives later than a smaller one.
 7. A change of at least the threshold reaches every turnout in the end.
 8. My turnout's line shows the lags at my own pool, and the lines go from the headgate down.
 9. No pool in my file is left out of the canal without a word.
+10. In a plan, a rise is never late and a cut is never early, by the table's own lags with either
+    stepper, and no allowed move would come closer.
+11. Every order in my file is in the plan exactly once, or the plan is refused.
+12. The headgate's flow is always `--flow` plus all the orders moved so far, and is never negative.
 
 ## Other rules that a user would notice
+- The flow before a change plays no part in its lags, and turnouts take none of the table's change.
 - The columns start at `--from`, and the last is `--to` only if `--by` lands on it.
 - A canal with no turnout is refused. Two turnouts may have the same name.
-- The file's columns may be in any order. Other columns are ignored, and so are spaces and tabs
-  around a cell, quoted or not. Around a turnout's name, so is any white space, such as a no-break
-  space.
-- Other columns may share a heading, but the canal's own four may each come only once.
+- In both files, the columns may be in any order. Other columns are ignored, and so are spaces and
+  tabs around a cell, quoted or not. Around a turnout's name, so is any white space, such as a
+  no-break space.
+- Other columns may share a heading, but a file's own columns may each come only once.
 - A quoted cell may run over several lines, but is refused if it has as many commas as a row and
-  three numbers on their own. Two stray quotes, such as ditto marks, do that to a pool's row.
-- An empty line is skipped. A line of only spaces or commas is refused, since it may be a lost pool.
+  reads like one. Two stray quotes, such as ditto marks, do that to a row. A pool's row is known by
+  three numbers on their own, and an order's by any two of a turnout's name, a number and a time.
+- An orders file with only a header is refused if that lacks one of the three columns, or reads like
+  an order.
+- An empty line is skipped. A line of only spaces or commas is refused, since it may be a lost row.
 - A number with more decimal places than its limit allows is refused, and not rounded. Zeros at the
   end don't count.
 - Every pool adds at least a second, however small it is.
 - A change that arrives in the last second of `--hours` is listed with its lag.
 - The bench's threshold is 10 L/s, so it refuses a smaller `--change`.
+- An order of zero still has to name one turnout. A shared name only matters if an order uses it.
+- Two orders that are just alike both count.
+- Only the flow after all of one time's orders has to be in range, and not the flow between them.
+- A move may be in the past, and a move or an arrival may fall outside 2000 to 2099.
+- A refused plan names one mistake: the first bad row or name, or else the first order in the file
+  whose lag is beyond `--hours`, or else the first move whose flow is out of range.
