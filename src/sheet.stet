@@ -81,4 +81,4 @@ fn hides_a_row(cells: [Text], is_like_row: fn([Str]) -> Bool) -> Bool {
   })
 }
 
-fn pieces_of(cell: Str) -> List<Str> { cell.split_in(cell_ends).map(piece => piece.trim()) }
+pub fn pieces_of(cell: Str) -> List<Str> { cell.split_in(cell_ends).map(piece => piece.trim()) }

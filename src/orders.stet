@@ -1,0 +1,75 @@
+// Reads the water orders from CSV, which has a row for each.
+import csv
+import ./calendar { Wanted }
+import ./canal { Canal, Turnout }
+import ./pools { FlowChange }
+import ./sheet { HiddenRow }
+
+// The line is where its row starts in the file.
+pub data Order { line: Int, turnout: Turnout, change: FlowChange, wanted: Wanted }
+
+data Row { turnout: Text?, change: FlowChange, wanted: Text }
+
+Row is csv.Csv { change as "change_ls" }
+
+table Mistake    | message: LogLine {
+  missing_column | "the header needs the columns turnout, change_ls and wanted"
+  blank_name     | "turnout: can't be blank"
+  unknown_name   | "turnout: no turnout of the canal has this name"
+  shared_name    | "turnout: several turnouts of the canal have this name"
+  bad_time       | "wanted: must be YYYY-MM-DD HH:MM, in 2000 to 2099"
+}
+
+pub data Problem { mistake: Mistake, line: Int }
+
+Problem is Shown {
+  fn text(self) -> LogLine { "{@mistake.message}, on line {@line}" }
+}
+
+type TurnoutsByName = Map<Text, List<Turnout>>
+
+pub fn parse(text: Str, canal: Canal) -> List<Order> {
+  by_name = canal.turnouts.group_by(turnout => turnout.name)
+  var orders = List<Order>(), reader = sheet.reader(), header_line = 0
+  for line in text.lines() {
+    had_header = not reader.names.is_empty()
+    if sheet.add_line<Row>(edit reader, line, "order", pieces => is_like_order(pieces, by_name)) {
+      orders.push(order_of(sheet.decode<Row>(reader), reader.line, by_name))
+    } else if not had_header {
+      header_line = reader.line
+    }
+  }
+
+  sheet.finish(edit reader)
+  if orders.is_empty() { check_lone_header(reader.names, header_line, by_name) }
+  orders
+}
+
+fn order_of(row: Row, line: Int, by_name: TurnoutsByName) -> Order {
+  name = sheet.name_in(row.turnout) else fail Problem { mistake: :blank_name, line }
+  named = by_name.get(name) else fail Problem { mistake: :unknown_name, line }
+  [turnout] = named else fail Problem { mistake: :shared_name, line }
+  wanted = calendar.parse(row.wanted) else fail Problem { mistake: :bad_time, line }
+  Order { line, turnout, change: row.change, wanted }
+}
+
+// A wrong header is only noticed when a row doesn't fit it. So one with no rows may really be an
+// order, or have swallowed them all.
+fn check_lone_header(headings: [Text], line: Int, by_name: TurnoutsByName) {
+  if headings.is_empty() { return }
+  if not csv.column_names<Row>().all(name => headings.any(heading => heading.trim() == name)) {
+    fail Problem { mistake: :missing_column, line }
+  }
+
+  if is_like_order(sheet.pieces_of(headings.join(",")), by_name) {
+    fail HiddenRow { subject: "order", line }
+  }
+}
+
+// Two of an order's three values are enough, since the hidden row may have a mistake of its own.
+fn is_like_order(pieces: [Str], by_name: TurnoutsByName) -> Bool {
+  has_name = pieces.any(piece => sheet.name_in(piece) is some(name) and by_name.has(name))
+  has_change = pieces.any(piece => piece.to_float() is not none)
+  has_time = pieces.any(piece => calendar.parse(piece) is not none)
+  Int(has_name) + Int(has_change) + Int(has_time) >= 2
+}

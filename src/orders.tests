@@ -1,0 +1,109 @@
+import ./pools { Pool, one }
+
+const header = "turnout,change_ls,wanted\n"
+const noon = "2027-06-14 12:00"
+
+fn read_orders(text: Str) -> List<Order> {
+  var canal = Canal.new()
+  names: List<Text?> = ["Ash", none, "Twin", "Birch, east", "Twin"]
+  for name in names {
+    canal.add_pool(Pool { travel_steps: 1, drain_rate: one }, name)
+  }
+
+  parse(text, canal)
+}
+
+fn refusal(text: Str) -> Text {
+  _ = read_orders(text) catch e { return "{e}" }
+  "accepted"
+}
+
+test "each row is an order, with its line and its turnout's pool" {
+  wanted = calendar.parse(noon) else panic("that's a time")
+  ash = Turnout { name: "Ash", pool: 0 }
+  expect read_orders(
+    "{header}\"Birch, east\",+1000000,{noon}\n\nAsh,-1000000,{noon}\nAsh,0,{noon}\nAsh,0,{noon}"
+  )
+    == [
+      Order {
+        line: 2,
+        turnout: Turnout { name: "Birch, east", pool: 3 },
+        change: 1_000_000,
+        wanted,
+      },
+      Order { line: 4, turnout: ash, change: -1_000_000, wanted },
+      Order { line: 5, turnout: ash, change: 0, wanted },
+      Order { line: 6, turnout: ash, change: 0, wanted },
+    ]
+}
+
+test "columns are found by name, and spaces and other columns don't count" {
+  expect read_orders(
+    "\u{feff}farm, wanted ,farm,change_ls,turnout\r\nx, \"{noon}\" ,y,\t5.0 ,\u{a0}Ash \r\n"
+  ) == read_orders("{header}Ash,5,{noon}")
+}
+
+test "a file may have no orders" {
+  expect read_orders(each("", "\n", header, "\nnotes, wanted,change_ls,turnout\n\n")) == []
+}
+
+test "an order has to name just one turnout, even if it's for nothing" {
+  rest = ",{each(0, 5)},{noon}"
+  expect refusal("{header}{each("", "\u{a0}")}{rest}") == "turnout: can't be blank, on line 2"
+  expect refusal("{header}{each("ash", "As", "Birch")}{rest}")
+    == "turnout: no turnout of the canal has this name, on line 2"
+  expect refusal("{header}Ash{rest}\nTwin{rest}")
+    == "turnout: several turnouts of the canal have this name, on line 3"
+}
+
+test "a bad row is refused, with its line" {
+  expect refusal("{header}Ash,{each(-1_000_001, 1_000_001)},{noon}")
+    == "change_ls: must be -1000000 to 1000000, on line 2"
+  expect refusal("{header}Ash,{each("1.5", "+-1", "lots")},{noon}")
+    == "change_ls: must be a whole number, on line 2"
+  expect refusal("{header}Ash,,{noon}").ends_with("on line 2")
+  expect refusal("{header}\nAsh,5,{each("", "noon", "2100-01-01 00:00")}")
+    == "wanted: must be YYYY-MM-DD HH:MM, in 2000 to 2099, on line 3"
+  expect refusal("{header}{each("Ash,5", " ")}")
+    == "a row has a different number of cells than the header, on line 2"
+  expect refusal("{header}Ash,5,{noon}\n\"Ash,5,{noon}")
+    .starts_with("a quote isn't closed, on line 3")
+  expect refusal("turnout,change_ls,wanted,wanted") == "two columns have the same name, on line 1"
+}
+
+test "an order with no header above it isn't taken for the header" {
+  expect refusal("\n{each("Ash,5,{noon}", "turnout,change,wanted")}\n\n")
+    == "the header needs the columns turnout, change_ls and wanted, on line 2"
+}
+
+test "two ditto marks don't hide the order between them, even if it has a mistake" {
+  hidden = each("Ash,7,{noon}", "Elm,7,{noon}", "Ash,,{noon}", "Ash,7,noon")
+  expect refusal("turnout,change_ls,wanted,notes\nAsh,5,{noon},\"\n{hidden},\"")
+    == "a quote runs on over the next order's row, on line 2"
+}
+
+test "wherever two stray quotes fall, the file is refused or keeps all of its orders" {
+  rows: List<List<Text>> = [
+    ["turnout", "change_ls", "wanted", "notes"],
+    ["Ash", "+5", noon, "x"],
+    ["Ash", "-7", noon, ""],
+  ]
+  places = each(0..4)
+  text = rows[..each(2, 3)].map(row => (row[places..] + row[..places]).join(",")).join("\n")
+  orders = read_orders(text)
+  for close in 0..=text.size {
+    for open in 0..=close {
+      found = read_orders("{text[..open]}\"{text[open..close]}\"{text[close..]}") catch _ {
+        continue
+      }
+
+      expect found == orders
+    }
+  }
+}
+
+test "a note may have commas, numbers and several lines" {
+  note = each("gates 3, 4, and 5,\ncall first", "Ash, 5, {noon}, again", "Ash\n5\n{noon}")
+  expect read_orders("turnout,change_ls,wanted,notes\nAsh,5,{noon},\"{note}\"")
+    == read_orders("{header}Ash,5,{noon}")
+}
