@@ -71,7 +71,7 @@ fn lay_out(canal: Canal, lags: Table) -> Layout {
   for done, change in lags.changes {
     invariant columns.size == done, headings == headings_of(lags.changes, columns)
 
-    title = heading(change)
+    title = change_text(change)
     entries = lags.packed_column(change)
     can_arrive = change.abs() >= lags.watch.threshold
     width =
@@ -84,7 +84,7 @@ fn lay_out(canal: Canal, lags: Table) -> Layout {
   Layout { columns, headings }
 }
 
-fn heading(change: FlowChange) -> Text {
+pub fn change_text(change: FlowChange) -> Text {
   claim result == heading_text(change)
 
   if change > 0 { "+{change} L/s" } else { "{change} L/s" }
