@@ -4,16 +4,22 @@ import io
 import system
 import ./bench
 import ./canal
+import ./headgate
 import ./lag_table
 import ./layout
-import ./pools { FlowChange, Threshold, Watch, WaveSpeed, max_flow, max_hours, steps_per_hour }
+import ./orders
+import ./plan_layout
+import ./pools { Flow, FlowChange, Threshold, Watch, WaveSpeed }
+import ./pools { max_flow, max_hours, steps_per_hour }
+import ./schedule
 
 must only panic explicitly
 
 // Works out when a change at a canal's headgate reaches each turnout.
 type Command =
   | table(canal: cli.FileOrDash, TableOptions)  // print the lags for a canal's CSV file
-  | bench(BenchOptions)                         // time the two steppers on long canals
+  | plan(canal: cli.FileOrDash, orders: cli.FileOrDash, PlanOptions)  // plan the headgate's moves
+  | bench(BenchOptions)  // time the two steppers on long canals
 
 data TableOptions {
   from: FlowChange = 100,              // the first flow change in L/s, negative for a cut
@@ -25,6 +31,15 @@ data TableOptions {
   stepper: lag_table.Stepper = :fast,  // both give the same table
 } where from <= to, "--from is above --to"
 
+data PlanOptions {
+  flow: Flow,                          // the headgate's L/s before the first move
+  share: schedule.Share = 90,          // the percentage of an order that its farmer needs
+  interval: schedule.Interval = 15,    // the minutes between allowed moves, from midnight
+  wave_speed: WaveSpeed = 1.5,         // how fast a change crosses a pool, in m/s
+  hours: Hours = 720,                  // how long to follow each change
+  stepper: lag_table.Stepper = :fast,  // both give the same plan
+}
+
 data BenchOptions {
   sizes: List<bench.PoolCount> = [30, 100, 300],  // a canal's size, or else 30, 100 and 300
   change: bench.Change = 500,                     // the flow change in L/s
@@ -35,6 +50,7 @@ type Hours = Int where 1 <= it <= max_hours
 
 Command is cli.Cli
 TableOptions is cli.Cli { spacing as "--by", stepper as "--stepper" }
+PlanOptions is cli.Cli { interval as "--every", stepper as "--stepper" }
 BenchOptions is cli.Cli { sizes as "--pools" }
 
 fn TableOptions.changes(self) -> List<FlowChange> {
@@ -66,17 +82,50 @@ fn print_table(file: Path?, options: TableOptions) -> u8 {
       and identical(lags, built)
   }
 
-  bytes = io.reader_or_stdin(file).read_all() catch e { return report(2, "{e}") }
-  text = bytes.utf8() else return report(1, "the canal's file isn't UTF-8")
+  text = read_text(file, "canal's") catch e { return report(e.exit_code, e.message) }
   waterway = canal.parse(text, options.wave_speed) catch e { return report(1, "{e}") }
   watch = Watch { threshold: options.threshold, horizon: options.hours * steps_per_hour }
   table = lag_table.build(options.stepper, waterway.chain, options.changes(), watch)
   print(add => layout.write(waterway, table, add))
 }
 
+fn print_plan(canal_file: Path?, orders_file: Path?, options: PlanOptions) -> u8 {
+  if canal_file is none and orders_file is none {
+    return cli.report(cli.invalid("canal-lag plan", "CANAL and ORDERS can't both be -"))
+  }
+
+  canal_text = read_text(canal_file, "canal's") catch e { return report(e.exit_code, e.message) }
+  orders_text = read_text(orders_file, "orders'") catch e { return report(e.exit_code, e.message) }
+  waterway = canal.parse(canal_text, options.wave_speed) catch e { return report(1, "{e}") }
+  rules = schedule.Rules {
+    share: options.share,
+    interval: options.interval,
+    horizon: options.hours * steps_per_hour,
+    stepper: options.stepper,
+  }
+
+  deliveries = schedule.build(waterway.chain, orders.parse(orders_text, waterway), rules) catch e {
+    return report(1, "in the orders, {e}")
+  }
+
+  moves = headgate.moves(deliveries, options.flow) catch e { return report(1, "{e}") }
+  text = plan_layout.render(moves, deliveries)
+  print(add => add(text))
+}
+
 fn print_timings(options: BenchOptions) -> u8 {
   timings = options.sizes.map(size => bench.report(size, options.change)).join("\n")
   print(add => add(timings))
+}
+
+data Unreadable { exit_code: u8, message: Text }
+
+fn read_text(file: Path?, whose: Str) -> Text {
+  bytes = io.reader_or_stdin(file).read_all() catch e {
+    fail Unreadable { exit_code: 2, message: "{e}" }
+  }
+
+  bytes.into_text() else fail Unreadable { exit_code: 1, message: "the {whose} file isn't UTF-8" }
 }
 
 fn print(write: fn(fn([u8]) fails io.Error) fails io.Error) -> u8 {
@@ -93,6 +142,8 @@ fn main() -> u8 {
   command = cli.read<Command>("canal-lag") catch e { return cli.report(e) }
   match command {
     :table(file, options) => print_table(file.path(), options)
+    :plan(canal_file, orders_file, options) =>
+      print_plan(canal_file.path(), orders_file.path(), options)
     :bench(options) => print_timings(options)
   }
 }
