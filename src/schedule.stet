@@ -30,9 +30,9 @@ pub fn build(chain: [Pool], orders: [Order], rules: Rules) -> List<Delivery> {
 
   // Routing is nearly all of the work, and orders for the same change can share it.
   changes = distinct_changes(orders)
-  tables = parallel.map(changes, change => {
+  columns = parallel.map(changes, change => {
     watch = Watch { threshold: threshold(change, rules.share), horizon: rules.horizon }
-    lag_table.build(rules.stepper, chain, [change], watch)
+    copy lag_table.build(rules.stepper, chain, [change], watch).packed_column(change)
   })
 
   var deliveries = List<Delivery>()
@@ -42,9 +42,8 @@ pub fn build(chain: [Pool], orders: [Order], rules: Rules) -> List<Delivery> {
       continue
     }
 
-    lags = tables[changes.partition_point(change => change < order.change)]
-    lag = unpack(lags.packed_column(order.change)[order.turnout.pool])
-      else fail BeyondHours { line: order.line }
+    lags = columns[changes.partition_point(change => change < order.change)]
+    lag = unpack(lags[order.turnout.pool]) else fail BeyondHours { line: order.line }
     deliveries.push(Delivery { order, timing: closest_timing(order, lag, rules.interval) })
   }
 
