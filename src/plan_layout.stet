@@ -31,6 +31,8 @@ fn delivery_cells(delivery: Delivery) -> List<Text> {
 
 // As in the lag table, only the first column is aligned on the left.
 fn aligned(take headings: List<Text>, take rows: List<List<Text>>) -> Text {
+  require headings.size > 0
+
   alignments = [unicode.Align.left] + List.filled(headings.size - 1, unicode.Align.right)
   rows.insert(0, headings)
   unicode.format_table(rows, alignments)

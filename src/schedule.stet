@@ -2,8 +2,11 @@
 import parallel
 import ./calendar { Time, minutes_per_day, seconds_per_minute }
 import ./lag_table { Stepper }
+import ./model { Run }
 import ./orders { Order }
-import ./pools { FlowChange, Pool, Step, Threshold, Watch, unpack }
+import ./pools { FlowChange, Lag, PackedLag, Pool, Step, Threshold, Watch, unpack }
+
+part schedule_rules, proofs/timings
 
 // The percentage of an order that its farmer needs.
 pub type Share = Int where 50 <= it <= 100
@@ -24,19 +27,66 @@ BeyondHours is Shown {
   fn text(self) -> LogLine { "the order's lag is beyond --hours, on line {@line}" }
 }
 
-// Returns the orders from the headgate down, then by when they're wanted, then as they came.
+// Returns the orders from the headgate down, then by when they're wanted, then as in the file.
 pub fn build(chain: [Pool], orders: [Order], rules: Rules) -> List<Delivery> {
   proved require every order in orders { order.turnout.pool < chain.size }
+  claim fails == any order in orders { is_beyond_horizon(order, chain, rules) }
+  claim if succeeds {
+    is_permutation(result.map(delivery => delivery.order), orders)
+  }
+
+  claim if succeeds {
+    every delivery in result { is_closest(delivery, chain, rules) }
+  }
+
+  claim if succeeds {
+    every delivery in result { leaves_no_one_short(delivery, chain, rules.share) }
+  }
+
+  claim if succeeds {
+    every later in 0..result.size {
+      every sooner in 0..later {
+        not is_listed_before(result[later].order, result[sooner].order)
+      }
+    }
+  }
+
+  var deliveries = time_each(chain, orders, rules)
+  deliveries.sort_by(delivery => {
+    (delivery.order.turnout.pool, delivery.order.wanted, delivery.order.line)
+  })
+
+  prove every delivery in deliveries { leaves_no_one_short(delivery, chain, rules.share) } by {
+    closest_leaves_no_one_short(delivery, chain, rules)
+  }
+
+  deliveries
+}
+
+fn time_each(chain: [Pool], orders: [Order], rules: Rules) -> List<Delivery> {
+  proved require every order in orders { order.turnout.pool < chain.size }
+  claim fails == any order in orders { is_beyond_horizon(order, chain, rules) }
+  claim if fails BeyondHours { line } {
+    any order in orders {
+      order.line == line and is_beyond_horizon(order, chain, rules)
+    }
+  }
+
+  claim if succeeds { result.map(delivery => delivery.order) == orders }
+  claim if succeeds {
+    every delivery in result { is_closest(delivery, chain, rules) }
+  }
 
   // Routing is nearly all of the work, and orders for the same change can share it.
   changes = distinct_changes(orders)
-  columns = parallel.map(changes, change => {
-    watch = Watch { threshold: threshold(change, rules.share), horizon: rules.horizon }
-    copy lag_table.build(rules.stepper, chain, [change], watch).packed_column(change)
-  })
+  columns = parallel.map(changes, change => lags_for(change, chain, rules))
 
   var deliveries = List<Delivery>()
-  for order in orders {
+  for done, order in orders {
+    invariant deliveries.map(delivery => delivery.order) == orders[..done]
+    invariant every delivery in deliveries { is_closest(delivery, chain, rules) }
+    invariant every i in 0..done { not is_beyond_horizon(orders[i], chain, rules) }
+
     if order.change == 0 {
       deliveries.push(Delivery { order, timing: none })
       continue
@@ -47,13 +97,24 @@ pub fn build(chain: [Pool], orders: [Order], rules: Rules) -> List<Delivery> {
     deliveries.push(Delivery { order, timing: closest_timing(order, lag, rules.interval) })
   }
 
-  deliveries.sort_by(delivery => (delivery.order.turnout.pool, delivery.order.wanted))
   deliveries
+}
+
+fn lags_for(change: Change, chain: [Pool], rules: Rules) -> List<PackedLag> {
+  claim result.size == chain.size
+  claim every pool in 0..chain.size {
+    unpack(result[pool]) == table_lag(change, pool, chain, rules)
+  }
+
+  watch = Watch { threshold: threshold(change, rules.share), horizon: rules.horizon }
+  copy lag_table.build(rules.stepper, chain, [change], watch).packed_column(change)
 }
 
 type Change = FlowChange where it != 0
 
 fn distinct_changes(orders: [Order]) -> List<Change> {
+  claim result.is_sorted(), every order in orders { order.change == 0 or result.has(order.change) }
+
   var changes = List<Change>()
   for order in orders {
     if order.change != 0 { changes.push(order.change) }
@@ -66,14 +127,19 @@ fn distinct_changes(orders: [Order]) -> List<Change> {
 
 // A rise has arrived once the farmer has the need, and a cut once the farmer no longer has it.
 fn threshold(change: Change, share: Share) -> Threshold {
+  claim result == threshold_of(change, share)
+
   need = (change.abs() * share).ceil_div(100)
   if change > 0 { need } else { change.abs() - need + 1 }
 }
 
 // An interval divides a day, so its multiples since 1970 are its multiples from each midnight.
 fn closest_timing(order: Order, lag: Step, interval: Interval) -> Timing {
+  claim result.is_closest(order, lag, interval)
+
   seconds = interval * seconds_per_minute
   exact = order.wanted - lag
   move = if order.change > 0 { exact - exact % seconds } else { exact.round_up(seconds) }
+  proof no_allowed_move_is_near(move, interval)
   Timing { move, arrives: move + lag }
 }
