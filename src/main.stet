@@ -90,6 +90,31 @@ fn print_table(file: Path?, options: TableOptions) -> u8 {
 }
 
 fn print_plan(canal_file: Path?, orders_file: Path?, options: PlanOptions) -> u8 {
+  // What's laid out is the plan for the canal and orders that were read, and for the options.
+  claim before canal.parse(_, speed) { speed == options.wave_speed }
+  claim before orders.parse(_, named) { last canal.parse returned parsed and named == parsed }
+  claim before schedule.build(chain, scheduled, rules) {
+    last canal.parse returned parsed
+      and chain == parsed.chain
+      and last orders.parse returned ordered
+      and scheduled == ordered
+      and rules.share == options.share
+      and rules.interval == options.interval
+      and rules.horizon == options.hours * 3600
+      and rules.stepper == options.stepper
+  }
+
+  claim before headgate.moves(deliveries, flow) {
+    last schedule.build returned built and deliveries == built and flow == options.flow
+  }
+
+  claim before plan_layout.render(moves, deliveries) {
+    last headgate.moves returned added
+      and moves == added
+      and last schedule.build returned built
+      and deliveries == built
+  }
+
   if canal_file is none and orders_file is none {
     return cli.report(cli.invalid("canal-lag plan", "CANAL and ORDERS can't both be -"))
   }

@@ -29,12 +29,17 @@ Problem is Shown {
 type TurnoutsByName = Map<Text, List<Turnout>>
 
 pub fn parse(text: Str, canal: Canal) -> List<Order> {
+  // Each row that's read becomes the next order, for the only turnout that has its name.
+  claim if succeeds { are_made_of(result, read_row.calls, canal) }
+
   by_name = canal.turnouts.group_by(turnout => turnout.name)
   var orders = List<Order>(), reader = sheet.reader(), header_line = 0
   for line in text.lines() {
+    invariant are_made_of(orders, read_row.calls, canal)
+
     had_header = not reader.names.is_empty()
     if sheet.add_line<Row>(edit reader, line, "order", pieces => is_like_order(pieces, by_name)) {
-      orders.push(order_of(sheet.decode<Row>(reader), reader.line, by_name))
+      orders.push(order_of(read_row(reader), reader.line, by_name))
     } else if not had_header {
       header_line = reader.line
     }
@@ -45,8 +50,24 @@ pub fn parse(text: Str, canal: Canal) -> List<Order> {
   orders
 }
 
+spec fn are_made_of(orders: [Order], reads: [CallOf<read_row>], canal: Canal) -> Bool {
+  orders.size == reads.size and every at, order in orders {
+    reads[at].result is some(row)
+      and row.turnout == order.turnout.name
+      and row.change == order.change
+      and calendar.parse(row.wanted) == order.wanted
+      and canal.turnouts.filter(each => each.name == order.turnout.name) == [order.turnout]
+      and order.turnout.pool < canal.chain.size
+  }
+}
+
+fn read_row(reader: csv.LineReader) -> Row {
+  row = sheet.decode<Row>(reader)
+  Row { ..row, turnout: sheet.name_in(row.turnout) }
+}
+
 fn order_of(row: Row, line: Int, by_name: TurnoutsByName) -> Order {
-  name = sheet.name_in(row.turnout) else fail Problem { mistake: :blank_name, line }
+  name = row.turnout else fail Problem { mistake: :blank_name, line }
   named = by_name.get(name) else fail Problem { mistake: :unknown_name, line }
   [turnout] = named else fail Problem { mistake: :shared_name, line }
   wanted = calendar.parse(row.wanted) else fail Problem { mistake: :bad_time, line }
