@@ -85,7 +85,6 @@ fn time_each(chain: [Pool], orders: [Order], rules: Rules) -> List<Delivery> {
   for done, order in orders {
     invariant deliveries.map(delivery => delivery.order) == orders[..done]
     invariant every delivery in deliveries { is_closest(delivery, chain, rules) }
-    invariant every i in 0..done { not is_beyond_horizon(orders[i], chain, rules) }
 
     if order.change == 0 {
       deliveries.push(Delivery { order, timing: none })

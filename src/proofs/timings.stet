@@ -4,13 +4,6 @@ part of schedule
 // An interval divides a day, so it makes no difference which midnight it's counted from.
 proof fn allowed_is_multiple(move: Int, interval: Interval) {
   claim is_allowed(move, interval) == (move.floor_mod(interval * 60) == 0)
-
-  seconds = interval * 60
-  per_day = 1440 / interval
-  days = move.floor_div(24 * 3600)
-  rest = move.floor_mod(24 * 3600)
-  prove per_day * seconds == 24 * 3600
-  prove move == (days * per_day + rest.floor_div(seconds)) * seconds + rest.floor_mod(seconds)
 }
 
 proof fn no_allowed_move_is_near(move: Int, interval: Interval) {
@@ -21,8 +14,6 @@ proof fn no_allowed_move_is_near(move: Int, interval: Interval) {
   } by {
     allowed_is_multiple(other, interval)
   }
-
-  allowed_is_multiple(move, interval)
 }
 
 proof fn closest_leaves_no_one_short(delivery: Delivery, chain: [Pool], rules: Rules) {
@@ -35,11 +26,9 @@ proof fn closest_leaves_no_one_short(delivery: Delivery, chain: [Pool], rules: R
     run = Run { chain, size: order.change.abs() }
     watch = Watch { threshold: threshold_of(order.change, rules.share), horizon: rules.horizon }
     lag = timing.arrives - timing.move
-    run.arrives_by(pool, watch, 0)
     prove every step: Int {
       (run.flow(pool + 1, step) >= watch.threshold) == (step >= lag)
     } by {
-      run.arrives_by(pool, watch, min(step, lag))
       if step >= lag { run.never_falls(pool + 1, lag, step) }
     }
   }

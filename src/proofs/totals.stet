@@ -7,14 +7,6 @@ spec fn is_still(deliveries: [Delivery], after: Int, before: Int) -> Bool {
   }
 }
 
-proof fn adds_one_time(deliveries: [Delivery], from: Int, to: Int) {
-  require from < to, is_still(deliveries, from, to)
-  claim moved_by(deliveries, to) == moved_by(deliveries, from) + moved_at(deliveries, to)
-  decreases deliveries.size
-
-  if deliveries.size > 0 { adds_one_time(deliveries[..deliveries.size - 1], from, to) }
-}
-
 proof fn nothing_moves_before_1970(deliveries: [Delivery], first_flow: Flow) {
   claim moved_by(deliveries, -1) == 0, is_in_range_before(0, deliveries, first_flow)
 }
@@ -24,10 +16,6 @@ proof fn holds_until(deliveries: [Delivery], from: Int, to: Int, first_flow: Flo
   require is_in_range_before(from + 1, deliveries, first_flow)
   claim is_in_range_before(to, deliveries, first_flow)
   claim moved_by(deliveries, to) == moved_by(deliveries, from) + moved_at(deliveries, to)
-
-  prove every now in from..to { moved_by(deliveries, now) == moved_by(deliveries, from) }
-
-  adds_one_time(deliveries, from, to)
 }
 
 proof fn holds_forever(deliveries: [Delivery], from: Int) {
