@@ -1,7 +1,8 @@
 # Canal Lag Table Builder
 
 Tells a canal's operators how long a change at the headgate takes to reach each turnout, so that a
-ditch rider can be there when the water arrives.
+ditch rider can be there when the water arrives. It also [plans](#planning-the-headgates-moves) the
+headgate's moves from the water orders.
 
     $ stet build -o tmp/canal-lag
     $ tmp/canal-lag table samples/highline.csv --from -200 --to 400 --by 200
@@ -25,8 +26,8 @@ after `--hours`.
 | `--hours` | how long to follow each change | 720 | 1 to 8,760 |
 | `--stepper` | `fast` or `reference` | `fast` | |
 
-The exit code is 1 for a mistake in the canal, 2 for a wrong option or a file that can't be read, 3
-if the output couldn't be written, and 102 if the table doesn't fit in memory.
+The exit code is 1 for a mistake in the canal or a plan that's refused, 2 for a wrong option or a
+file that can't be read, 3 if the output couldn't be written, and 102 if memory runs out.
 
 ## The canal
 It's a CSV file, or `-` for standard input, with a row for each pool from the headgate down.
@@ -37,6 +38,57 @@ It's a CSV file, or `-` for standard input, with a row for each pool from the he
 | `length_m` | the pool's length | whole, 1 to 1,000,000 |
 | `storage_m2` | m³ stored for each metre of depth | whole, 1 to 100,000,000 |
 | `routing` | m³/s over the check for each metre of depth | 0.001 to 1,000, to three places, and at most `storage_m2` |
+
+## Planning the headgate's moves
+    $ tmp/canal-lag plan samples/highline.csv samples/orders.csv --flow 2000
+    move                change      flow
+    2027-06-14 00:30  +200 L/s  2200 L/s
+    2027-06-14 03:15  +150 L/s  2350 L/s
+    2027-06-14 14:45   -85 L/s  2265 L/s
+    2027-06-15 03:30  -200 L/s  2065 L/s
+
+    turnout        change            wanted              move              arrives
+    Orchard      +150 L/s  2027-06-14 06:00  2027-06-14 03:15  2027-06-14 05:46:46
+    Baker Ditch   -85 L/s  2027-06-14 18:00  2027-06-14 14:45  2027-06-14 18:09:43
+    Tail End     +200 L/s  2027-06-14 08:00  2027-06-14 00:30  2027-06-14 07:58:07
+    Tail End     -200 L/s  2027-06-15 08:00  2027-06-15 03:30  2027-06-15 08:01:06
+
+The first table has a line for each time at which any order moves, with those orders' sum and the
+headgate's flow afterward. The second has a line for each order, from the headgate down, then by
+`wanted`, then as in the file.
+
+The orders are a CSV file that's read as the canal is. Either file may be `-`, but not both.
+
+| Column | Meaning | Limits |
+|-|-|-|
+| `turnout` | the turnout's exact name | only one turnout may have it |
+| `change_ls` | the change in L/s, negative for a cut | whole, ±1,000,000 |
+| `wanted` | when it's wanted, as `YYYY-MM-DD HH:MM` | 2000 to 2099, and every day has 24 hours |
+
+| Option | Meaning | Default | Limits |
+|-|-|-|-|
+| `--flow` | the headgate's L/s before the first move | required | 0 to 1,000,000 |
+| `--share` | the percentage of an order that its farmer needs | 90 | whole, 50 to 100 |
+| `--every` | the minutes between allowed moves, from midnight | 15 | whole, and divides 1,440 |
+| `--wave-speed`, `--hours`, `--stepper` | as for the table | | |
+
+Each order is worked out alone. Its need is `--share` percent of its size, rounded up to whole L/s,
+and it arrives at its move plus the table's lag for that change and turnout, at this threshold:
+- A rise's threshold is its need. It moves at the latest allowed time from which it arrives at or
+  before `wanted`.
+- A cut's threshold is its size less its need, plus 1, so the farmer keeps the need until then. It
+  moves at the earliest allowed time from which it arrives at or after `wanted`.
+- An order of zero has no move, and shows `none`.
+
+A share near 100 gives a rise a threshold near its size, and a cut one near 1 L/s. Those are the
+lags that the next section shows to be rough.
+
+A plan is refused, and none of it is printed, for a bad row, a name that no turnout has or that
+several share, a lag beyond `--hours`, or a flow below 0 or above 1,000,000 L/s. The message gives
+the order's line or the move's time.
+
+Each distinct change is routed once, on all cores. On four, 100,000 orders of up to 1,000 L/s on 300
+pools take about 2 seconds.
 
 ## The model
 A change crosses a pool in length / wave speed, to the nearest second. Each second, the pool then
@@ -54,7 +106,7 @@ be, against the same model with no rounding:
 | 100 L/s | 1 L/s | 3% early | 20% early |
 
 The model is linear, so a cut has the same lags as a rise. It hasn't been compared with a real canal,
-and [NOTES.md](NOTES.md) lists what it assumes.
+and [NOTES.md](NOTES.md) has the rest of its rules.
 
 ## The two steppers
 The reference stepper (src/reference.stet) advances one second at a time. The fast one
@@ -114,14 +166,33 @@ Proved, for all pools, flow changes and options within the limits:
 - There's a line for each turnout, in that order, with its name and its own pool's lags. Each lag is
   written in hours, minutes and seconds, or as `none` or `>`, under its change's heading.
 
+Proved of every plan, for all orders and options within the limits:
+- Each row that's read from the orders becomes one order, with that row's change and time, for the
+  only turnout that has its name. Each order is in the plan exactly once.
+- Each rise or cut has an allowed move, and arrives at that plus the table's lag for its threshold,
+  with either stepper. A rise is never late, a cut is never early, and no allowed move would come
+  closer without being so. An order of zero has no move.
+- In the model's flows for an order alone, its farmer has the share of a rise from when it's wanted,
+  and keeps the share of a cut until then.
+- The orders go from the headgate down, then by `wanted`, then by their line numbers.
+- There's one move for each time at which any order moves, earliest first, with those orders' sum.
+  Its flow is `--flow` plus all the orders moved so far, and that's always from 0 to 1,000,000.
+- Once the orders have been read, a plan is only refused if a lag is beyond `--hours`, and then that
+  order is named, or if the flow would be out of range, and then the first such time is.
+- The plan is worked out with the flow, share, interval, wave speed, hours and stepper that were
+  asked for.
+
 The proofs take the compiler, the claims of Stet's libraries, and enough memory for granted. They
-start from the parsed options and the file's decoded rows, and stop where a line's name and cells
-are handed over to be written.
+start from the parsed options and the files' decoded rows, and stop where a line's name and cells,
+or a plan's moves and orders, are handed over to be written.
 
 Only tested:
 - That the equations say what the words above do. The reference is compared with cases worked by
   hand, a separately written model, and the exact solution for equal pools.
-- Reading the file's rows and cells, and noticing a row that stray quotes have hidden.
+- Reading the files' rows, cells and line numbers, and noticing a row that stray quotes have hidden
+  or that was taken for the header.
+- That no good order is refused as it's read.
+- Reading and writing dates and times, and laying out a plan's two tables.
 - Reading the options, the messages and the exit codes.
 - Making a name safe to print, padding it, and writing the lines out.
 - The bench.
@@ -131,4 +202,5 @@ Only tested:
 
 Checked at run time:
 - That the count of the table's cells doesn't overflow. No memory could hold such a table.
-- That the line number in a message about the file is in range.
+- That the sum of one time's orders doesn't overflow. No memory could hold so many.
+- That the line number in a message about a file is in range.

@@ -5,6 +5,23 @@ here=$(dirname "$0")
 sample=$here/../samples/highline.csv
 header=turnout,change_ls,wanted
 
+# The plan in README.md.
+cat > expected <<'END'
+move                change      flow
+2027-06-14 00:30  +200 L/s  2200 L/s
+2027-06-14 03:15  +150 L/s  2350 L/s
+2027-06-14 14:45   -85 L/s  2265 L/s
+2027-06-15 03:30  -200 L/s  2065 L/s
+
+turnout        change            wanted              move              arrives
+Orchard      +150 L/s  2027-06-14 06:00  2027-06-14 03:15  2027-06-14 05:46:46
+Baker Ditch   -85 L/s  2027-06-14 18:00  2027-06-14 14:45  2027-06-14 18:09:43
+Tail End     +200 L/s  2027-06-14 08:00  2027-06-14 00:30  2027-06-14 07:58:07
+Tail End     -200 L/s  2027-06-15 08:00  2027-06-15 03:30  2027-06-15 08:01:06
+END
+"$PROGRAM" plan "$sample" "$here/../samples/orders.csv" --flow 2000 > plan
+diff expected plan
+
 # Prints the seconds from the move to the arrival, for the last order in the file plan.
 planned_lag() {
   tail -n 1 plan | awk '{ split($(NF - 2), m, ":"); split($NF, a, ":")
