@@ -30,8 +30,8 @@
 - A quoted cell may run over several lines, but is refused if it has as many commas as a row and
   reads like one. Two stray quotes, such as ditto marks, do that to a row. A pool's row is known by
   three numbers on their own, and an order's by any two of a turnout's name, a number and a time.
-- An orders file with only a header is refused if that lacks one of the three columns, or reads like
-  an order.
+- An orders file with only a header is refused if that lacks one of the three columns, or runs over
+  several lines and reads like an order.
 - An empty line is skipped. A line of only spaces or commas is refused, since it may be a lost row.
 - A number with more decimal places than its limit allows is refused, and not rounded. Zeros at the
   end don't count.

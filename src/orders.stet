@@ -82,7 +82,8 @@ fn check_lone_header(headings: [Text], line: Int, by_name: TurnoutsByName) {
     fail Problem { mistake: :missing_column, line }
   }
 
-  if is_like_order(sheet.pieces_of(headings.join(",")), by_name) {
+  header = headings.join(",")
+  if header.has('\n') and is_like_order(sheet.pieces_of(header), by_name) {
     fail HiddenRow { subject: "order", line }
   }
 }

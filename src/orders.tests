@@ -47,6 +47,10 @@ test "a file may have no orders" {
   expect read_orders(each("", "\n", header, "\nnotes, wanted,change_ls,turnout\n\n")) == []
 }
 
+test "a header on one line hides no order, whatever its other columns are called" {
+  expect read_orders("turnout,change_ls,wanted,Ash,2027\n") == []
+}
+
 test "an order has to name just one turnout, even if it's for nothing" {
   rest = ",{each(0, 5)},{noon}"
   expect refusal("{header}{each("", "\u{a0}")}{rest}") == "turnout: can't be blank, on line 2"
