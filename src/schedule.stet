@@ -31,6 +31,12 @@ BeyondHours is Shown {
 pub fn build(chain: [Pool], orders: [Order], rules: Rules) -> List<Delivery> {
   proved require every order in orders { order.turnout.pool < chain.size }
   claim fails == any order in orders { is_beyond_horizon(order, chain, rules) }
+  claim if fails BeyondHours { line } {
+    any order in orders {
+      order.line == line and is_beyond_horizon(order, chain, rules)
+    }
+  }
+
   claim if succeeds {
     is_permutation(result.map(delivery => delivery.order), orders)
   }
