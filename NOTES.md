@@ -1,8 +1,11 @@
 # Notes
 
 ## Open questions about the spec
-- **Should an orders file with nothing in it, not even a header, be refused?** It's taken to have no
-  orders, so the plan is only its headings. A pipe whose writer failed would look the same.
+- **May `--shift` make a rise late or a cut early, if that's the nearer time?** The ticket moves an
+  order "as near as it can", and takes the earlier in a tie, but it doesn't lift rule 10. So the
+  rule is kept: a rise only ever moves earlier, and a cut later. With 06:00-18:00, a rise that would
+  move at 05:45 moves at 18:00 the day before, and not at 06:00. A cut that would move at 18:15, or
+  at midnight, waits until 06:00. The cost is up to a day of water that nobody ordered.
 
 ## Rules that must always hold
 1. The fast stepper's table is the reference stepper's, entry for entry.
@@ -15,9 +18,12 @@
 8. My turnout's line shows the lags at my own pool, and the lines go from the headgate down.
 9. No pool in my file is left out of the canal without a word.
 10. In a plan, a rise is never late and a cut is never early, by the table's own lags with either
-    stepper, and no allowed move would come closer.
+    stepper, and no allowed move would come closer. An allowed move is at a multiple of `--every`,
+    and within the shift.
 11. Every order in my file is in the plan exactly once, or the plan is refused.
 12. The headgate's flow is always `--flow` plus all the orders moved so far, and is never negative.
+13. No move is ever outside the shift.
+14. An order whose move was already within the shift keeps it.
 
 ## Other rules that a user would notice
 - The flow before a change plays no part in its lags, and turnouts take none of the table's change.
@@ -30,6 +36,7 @@
 - A quoted cell may run over several lines, but is refused if it has as many commas as a row and
   reads like one. Two stray quotes, such as ditto marks, do that to a row. A pool's row is known by
   three numbers on their own, and an order's by any two of a turnout's name, a number and a time.
+- An orders file that's empty or has only empty lines is refused, with or without a byte-order mark.
 - An orders file with only a header is refused if that lacks one of the three columns, or runs over
   several lines and reads like an order.
 - An empty line is skipped. A line of only spaces or commas is refused, since it may be a lost row.
@@ -41,6 +48,9 @@
 - An order of zero still has to name one turnout. A shared name only matters if an order uses it.
 - Two orders that are just alike both count.
 - Only the flow after all of one time's orders has to be in range, and not the flow between them.
+- A shift that holds no multiple of `--every` is refused even if there are no orders.
+- Only the moves have to be within the shift, and not the arrivals. `--hours` limits an order's lag,
+  and not how far the shift moves it.
 - A move may be in the past, and a move or an arrival may fall outside 2000 to 2099.
 - A refused plan names one mistake: the first bad row or name, or else the first order in the file
   whose lag is beyond `--hours`, or else the first move whose flow is out of range.
