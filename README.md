@@ -85,7 +85,8 @@ lags that the next section shows to be rough.
 
 A plan is refused, and none of it is printed, for a bad row, a name that no turnout has or that
 several share, a lag beyond `--hours`, or a flow below 0 or above 1,000,000 L/s. The message gives
-the order's line or the move's time.
+the order's line or the move's time. An orders file that's empty or has only empty lines is refused
+too, but one with only its header gives the two tables' headings.
 
 Each distinct change is routed once, on all cores. On four, 100,000 orders of up to 1,000 L/s on 300
 pools take about 2 seconds.
@@ -191,7 +192,7 @@ Only tested:
   hand, a separately written model, and the exact solution for equal pools.
 - Reading the files' rows, cells and line numbers, and noticing a row that stray quotes have hidden
   or that was taken for the header.
-- That no good order is refused as it's read.
+- That no good order is refused as it's read, and that an empty orders file is.
 - Reading and writing dates and times, and laying out a plan's two tables.
 - Reading the options, the messages and the exit codes.
 - Making a name safe to print, padding it, and writing the lines out.

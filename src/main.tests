@@ -219,6 +219,14 @@ test "a plan with no orders has only its headings" with scenarios {
   })
 }
 
+test "an empty orders file exits with 1, and says that it's the orders" with scenarios {
+  refusal = refused("in the orders, the file is empty, without even a header")
+  with_tool(() => {
+    expect run_plan(quick_pools, "\n\n", "--flow 500") == refusal
+    expect run_command("plan canal.csv - --flow 500", input: "") == refusal
+  })
+}
+
 test "a flow out of range exits with 1, and gives the move's time" with scenarios {
   rows = "{orders_header}Orchard,300,2027-06-14 09:00\nTail End,-300,2027-06-14 10:00\n"
   with_tool(() => {

@@ -26,6 +26,13 @@ Problem is Shown {
   fn text(self) -> LogLine { "{@mistake.message}, on line {@line}" }
 }
 
+// An export that failed may leave an empty file, which mustn't pass for a day with no orders.
+pub data EmptyFile {}
+
+EmptyFile is Shown {
+  fn text(self) -> LogLine { "the file is empty, without even a header" }
+}
+
 type TurnoutsByName = Map<Text, List<Turnout>>
 
 pub fn parse(text: Str, canal: Canal) -> List<Order> {
@@ -46,6 +53,7 @@ pub fn parse(text: Str, canal: Canal) -> List<Order> {
   }
 
   sheet.finish(edit reader)
+  if reader.names.is_empty() { fail EmptyFile {} }
   if orders.is_empty() { check_lone_header(reader.names, header_line, by_name) }
   orders
 }
@@ -77,7 +85,6 @@ fn order_of(row: Row, line: Int, by_name: TurnoutsByName) -> Order {
 // A wrong header is only noticed when a row doesn't fit it. So one with no rows may really be an
 // order, or have swallowed them all.
 fn check_lone_header(headings: [Text], line: Int, by_name: TurnoutsByName) {
-  if headings.is_empty() { return }
   if not csv.column_names<Row>().all(name => headings.any(heading => heading.trim() == name)) {
     fail Problem { mistake: :missing_column, line }
   }

@@ -44,7 +44,13 @@ test "columns are found by name, and spaces and other columns don't count" {
 }
 
 test "a file may have no orders" {
-  expect read_orders(each("", "\n", header, "\nnotes, wanted,change_ls,turnout\n\n")) == []
+  expect read_orders(each(header, "\nnotes, wanted,change_ls,turnout\n\n")) == []
+}
+
+test "a file that's empty or has only empty lines is refused" {
+  expect read_orders(
+    "{each("", "\u{feff}")}{each("", "\n", "\n\n\n", "\r\n\r\n")}"
+  ) fails EmptyFile {}
 }
 
 test "a header on one line hides no order, whatever its other columns are called" {
