@@ -5,7 +5,7 @@ must not panic
 
 pub const seconds_per_minute = 60
 pub const minutes_per_day = 1440
-const seconds_per_day = minutes_per_day * seconds_per_minute
+pub const seconds_per_day = minutes_per_day * seconds_per_minute
 
 // In days since 1970 began.
 const start_of_2000 = 10_957
@@ -15,19 +15,29 @@ const start_of_2100 = 47_482
 pub type Time = Int where 0 <= it < (start_of_2100 + 1) * seconds_per_day
 pub type Wanted = Time where start_of_2000 * seconds_per_day <= it < start_of_2100 * seconds_per_day
 
+// In seconds since midnight.
+pub type TimeOfDay = Int where 0 <= it < seconds_per_day
+
 // Reads YYYY-MM-DD HH:MM, and no other form.
 pub fn parse(text: Str) -> Wanted? {
   (day, some(clock)) = text.cut(' ') else return none
-  if clock.size != "HH:MM".size { return none }
   date = try time.Date.parse(day)
-  time_of_day = try time.TimeOfDay.parse(clock)
-  Wanted.of(date.day_number() * seconds_per_day + time_of_day.ms_since_midnight() / 1000)
+  Wanted.of(date.day_number() * seconds_per_day + try parse_time_of_day(clock))
+}
+
+// Reads HH:MM, and no other form.
+pub fn parse_time_of_day(text: Str) -> TimeOfDay? {
+  if text.size != "HH:MM".size { return none }
+  (try time.TimeOfDay.parse(text)).ms_since_midnight() / 1000
+}
+
+pub fn time_of_day_text(at: TimeOfDay) -> Text {
+  minutes = at / seconds_per_minute
+  "{(minutes / 60).zero_pad(2)}:{(minutes % 60).zero_pad(2)}"
 }
 
 pub fn to_the_minute(at: Time) -> Text {
-  minutes = at % seconds_per_day / seconds_per_minute
-  date = time.Date.from_day_number(at / seconds_per_day)
-  "{date} {(minutes / 60).zero_pad(2)}:{(minutes % 60).zero_pad(2)}"
+  "{time.Date.from_day_number(at / seconds_per_day)} {time_of_day_text(at % seconds_per_day)}"
 }
 
 pub fn to_the_second(at: Time) -> Text {
