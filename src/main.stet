@@ -12,6 +12,7 @@ import ./plan_layout
 import ./pools { Flow, FlowChange, Threshold, Watch, WaveSpeed }
 import ./pools { max_flow, max_hours, steps_per_hour }
 import ./schedule
+import ./shifts
 
 must only panic explicitly
 
@@ -125,6 +126,7 @@ fn print_plan(canal_file: Path?, orders_file: Path?, options: PlanOptions) -> u8
   rules = schedule.Rules {
     share: options.share,
     interval: options.interval,
+    shift: shifts.all_day,
     horizon: options.hours * steps_per_hour,
     stepper: options.stepper,
   }

@@ -5,6 +5,7 @@ import ./lag_table { Stepper }
 import ./model { Run }
 import ./orders { Order }
 import ./pools { FlowChange, Lag, PackedLag, Pool, Step, Threshold, Watch, unpack }
+import ./shifts { Shift }
 
 part schedule_rules, proofs/timings
 
@@ -15,7 +16,12 @@ pub type Share = Int where 50 <= it <= 100
 pub type Interval = Int
   where 1 <= it <= minutes_per_day and minutes_per_day % it == 0, "must divide 1440"
 
-pub data Rules { share: Share, interval: Interval, horizon: Step, stepper: Stepper }
+pub data Rules { share: Share, interval: Interval, shift: Shift, horizon: Step, stepper: Stepper }
+  where allows_a_move(interval, shift)
+
+pub fn allows_a_move(interval: Interval, shift: Shift) -> Bool {
+  shift.start.round_up(interval * seconds_per_minute) - shift.start <= shift.length()
+}
 
 // An order of zero has no timing.
 pub data Delivery { order: Order, timing: Timing? }
@@ -99,7 +105,7 @@ fn time_each(chain: [Pool], orders: [Order], rules: Rules) -> List<Delivery> {
 
     lags = columns[changes.partition_point(change => change < order.change)]
     lag = unpack(lags[order.turnout.pool]) else fail BeyondHours { line: order.line }
-    deliveries.push(Delivery { order, timing: closest_timing(order, lag, rules.interval) })
+    deliveries.push(Delivery { order, timing: closest_timing(order, lag, rules) })
   }
 
   deliveries
@@ -138,13 +144,29 @@ fn threshold(change: Change, share: Share) -> Threshold {
   if change > 0 { need } else { change.abs() - need + 1 }
 }
 
-// An interval divides a day, so its multiples since 1970 are its multiples from each midnight.
-fn closest_timing(order: Order, lag: Step, interval: Interval) -> Timing {
-  claim result.is_closest(order, lag, interval)
+// A rise that's outside the shift goes back to the last one, and a cut waits for the next, even if
+// the other would be nearer. That one would leave the farmer short.
+fn closest_timing(order: Order, lag: Step, rules: Rules) -> Timing {
+  claim result.is_closest(order, lag, rules.interval, rules.shift)
 
-  seconds = interval * seconds_per_minute
   exact = order.wanted - lag
-  move = if order.change > 0 { exact - exact % seconds } else { exact.round_up(seconds) }
-  proof no_allowed_move_is_near(move, interval)
+  move = if order.change > 0 { latest_move(exact, rules) } else { earliest_move(exact, rules) }
+  proof no_allowed_move_is_near(move, rules.interval)
   Timing { move, arrives: move + lag }
+}
+
+// An interval divides a day, so its multiples since 1970 are its multiples from each midnight.
+fn latest_move(limit: Time, rules: Rules) -> Time {
+  seconds = rules.interval * seconds_per_minute
+  usual = limit - limit % seconds
+  if rules.shift.includes(usual) { return usual }
+  end = rules.shift.last_end(usual)
+  end - end % seconds
+}
+
+fn earliest_move(limit: Time, rules: Rules) -> Time {
+  seconds = rules.interval * seconds_per_minute
+  usual = limit.round_up(seconds)
+  if rules.shift.includes(usual) { return usual }
+  rules.shift.next_start(usual).round_up(seconds)
 }

@@ -27,24 +27,37 @@ spec fn is_closest(delivery: Delivery, chain: [Pool], rules: Rules) -> Bool {
   if order.change == 0 { return delivery.timing is none }
   table_lag(order.change, order.turnout.pool, chain, rules) is some(lag)
     and delivery.timing is some(timing)
-    and timing.is_closest(order, lag, rules.interval)
+    and timing.is_closest(order, lag, rules.interval, rules.shift)
 }
 
 // The move is allowed and on time, and no other that is would come closer.
-spec fn Timing.is_closest(self, order: Order, lag: Step, interval: Interval) -> Bool {
+spec fn Timing.is_closest(self, order: Order, lag: Step, interval: Interval, shift: Shift) -> Bool {
   @arrives == @move + lag
-    and is_allowed(@move, interval)
+    and is_allowed(@move, interval, shift)
     and is_on_time(order, @arrives)
     and every other: Int {
-      if is_allowed(other, interval) and is_on_time(order, other + lag) {
+      if is_allowed(other, interval, shift) and is_on_time(order, other + lag) {
         (@arrives - order.wanted).abs() <= (other + lag - order.wanted).abs()
       }
     }
 }
 
-spec fn is_allowed(move: Int, interval: Interval) -> Bool {
+spec fn is_allowed(move: Int, interval: Interval, shift: Shift) -> Bool {
+  is_on_interval(move, interval) and is_in_shift(move, shift)
+}
+
+spec fn is_on_interval(move: Int, interval: Interval) -> Bool {
   since_midnight = move.floor_mod(24 * 3600)
   since_midnight.floor_mod(interval * 60) == 0
+}
+
+pub spec fn is_in_shift(move: Int, shift: Shift) -> Bool {
+  since_midnight = move.floor_mod(24 * 3600)
+  if shift.start <= shift.end {
+    shift.start <= since_midnight <= shift.end
+  } else {
+    since_midnight >= shift.start or since_midnight <= shift.end
+  }
 }
 
 spec fn is_on_time(order: Order, arrives: Int) -> Bool {

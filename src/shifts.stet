@@ -1,5 +1,5 @@
 // The part of each day in which somebody is there to work the headgate.
-import ./calendar { TimeOfDay, seconds_per_day, seconds_per_minute }
+import ./calendar { Time, TimeOfDay, seconds_per_day, seconds_per_minute }
 
 must not panic
 
@@ -24,8 +24,15 @@ pub Shift is FromText {
   }
 }
 
-// The time is in seconds since any midnight.
-pub fn Shift.includes(self, at: Int) -> Bool {
-  (at.floor_mod(seconds_per_day) - @start).floor_mod(seconds_per_day)
-    <= (@end - @start).floor_mod(seconds_per_day)
+// In seconds, from the start to the end.
+pub fn Shift.length(self) -> TimeOfDay { (@end - @start).floor_mod(seconds_per_day) }
+
+pub fn Shift.includes(self, at: Time) -> Bool {
+  (at - @start).floor_mod(seconds_per_day) <= @length()
 }
+
+// Returns the last time that a shift ended, at or before this one.
+pub fn Shift.last_end(self, at: Time) -> Int { at - (at - @end).floor_mod(seconds_per_day) }
+
+// Returns the next time that a shift starts, at or after this one.
+pub fn Shift.next_start(self, at: Time) -> Int { at + (@start - at).floor_mod(seconds_per_day) }

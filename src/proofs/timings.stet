@@ -3,14 +3,14 @@ part of schedule
 
 // An interval divides a day, so it makes no difference which midnight it's counted from.
 proof fn allowed_is_multiple(move: Int, interval: Interval) {
-  claim is_allowed(move, interval) == (move.floor_mod(interval * 60) == 0)
+  claim is_on_interval(move, interval) == (move.floor_mod(interval * 60) == 0)
 }
 
 proof fn no_allowed_move_is_near(move: Int, interval: Interval) {
   require move.floor_mod(interval * 60) == 0
-  claim is_allowed(move, interval)
+  claim is_on_interval(move, interval)
   claim every other: Int {
-    if is_allowed(other, interval) { other == move or (other - move).abs() >= interval * 60 }
+    if is_on_interval(other, interval) { other == move or (other - move).abs() >= interval * 60 }
   } by {
     allowed_is_multiple(other, interval)
   }
