@@ -12,7 +12,7 @@ import ./plan_layout
 import ./pools { Flow, FlowChange, Threshold, Watch, WaveSpeed }
 import ./pools { max_flow, max_hours, steps_per_hour }
 import ./schedule
-import ./shifts
+import ./shifts { Shift }
 
 must only panic explicitly
 
@@ -36,10 +36,11 @@ data PlanOptions {
   flow: Flow,                          // the headgate's L/s before the first move
   share: schedule.Share = 90,          // the percentage of an order that its farmer needs
   interval: schedule.Interval = 15,    // the minutes between allowed moves, from midnight
+  shift: Shift = shifts.all_day,       // the part of each day in which moves are allowed
   wave_speed: WaveSpeed = 1.5,         // how fast a change crosses a pool, in m/s
   hours: Hours = 720,                  // how long to follow each change
   stepper: lag_table.Stepper = :fast,  // both give the same plan
-}
+} where schedule.allows_a_move(interval, shift), "--shift holds no multiple of --every"
 
 data BenchOptions {
   sizes: List<bench.PoolCount> = [30, 100, 300],  // a canal's size, or else 30, 100 and 300
@@ -51,7 +52,11 @@ type Hours = Int where 1 <= it <= max_hours
 
 Command is cli.Cli
 TableOptions is cli.Cli { spacing as "--by", stepper as "--stepper" }
-PlanOptions is cli.Cli { interval as "--every", stepper as "--stepper" }
+
+PlanOptions is cli.Cli {
+  interval as "--every", shift as "--shift HH:MM-HH:MM", stepper as "--stepper"
+}
+
 BenchOptions is cli.Cli { sizes as "--pools" }
 
 fn TableOptions.changes(self) -> List<FlowChange> {
@@ -101,6 +106,7 @@ fn print_plan(canal_file: Path?, orders_file: Path?, options: PlanOptions) -> u8
       and scheduled == ordered
       and rules.share == options.share
       and rules.interval == options.interval
+      and rules.shift == options.shift
       and rules.horizon == options.hours * 3600
       and rules.stepper == options.stepper
   }
@@ -126,7 +132,7 @@ fn print_plan(canal_file: Path?, orders_file: Path?, options: PlanOptions) -> u8
   rules = schedule.Rules {
     share: options.share,
     interval: options.interval,
-    shift: shifts.all_day,
+    shift: options.shift,
     horizon: options.hours * steps_per_hour,
     stepper: options.stepper,
   }
