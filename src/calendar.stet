@@ -13,7 +13,8 @@ const start_of_2100 = 47_482
 
 // In seconds since 1970 began. A cut may arrive up to a day after it's wanted.
 pub type Time = Int where 0 <= it < (start_of_2100 + 1) * seconds_per_day
-pub type Wanted = Time where start_of_2000 * seconds_per_day <= it < start_of_2100 * seconds_per_day
+pub type Before2100 = Time where it < start_of_2100 * seconds_per_day
+pub type Wanted = Before2100 where it >= start_of_2000 * seconds_per_day
 
 // In seconds since midnight.
 pub type TimeOfDay = Int where 0 <= it < seconds_per_day

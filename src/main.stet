@@ -122,6 +122,10 @@ fn print_plan(canal_file: Path?, orders_file: Path?, options: PlanOptions) -> u8
       and deliveries == built
   }
 
+  claim before plan_layout.render(moves, _) {
+    every move in moves { schedule.is_in_shift(move.at, options.shift) }
+  }
+
   if canal_file is none and orders_file is none {
     return cli.report(cli.invalid("canal-lag plan", "CANAL and ORDERS can't both be -"))
   }

@@ -38,6 +38,9 @@ type TurnoutsByName = Map<Text, List<Turnout>>
 pub fn parse(text: Str, canal: Canal) -> List<Order> {
   // Each row that's read becomes the next order, for the only turnout that has its name.
   claim if succeeds { are_made_of(result, read_row.calls, canal) }
+  claim if succeeds {
+    every order in result { order.turnout.pool < canal.chain.size }
+  }
 
   by_name = canal.turnouts.group_by(turnout => turnout.name)
   var orders = List<Order>(), reader = sheet.reader(), header_line = 0

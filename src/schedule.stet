@@ -1,6 +1,6 @@
 // Works back from when each order is wanted to when the headgate has to move for it.
 import parallel
-import ./calendar { Time, minutes_per_day, seconds_per_minute }
+import ./calendar { Before2100, Time, minutes_per_day, seconds_per_minute }
 import ./lag_table { Stepper }
 import ./model { Run }
 import ./orders { Order }
@@ -20,7 +20,11 @@ pub data Rules { share: Share, interval: Interval, shift: Shift, horizon: Step, 
   where allows_a_move(interval, shift)
 
 pub fn allows_a_move(interval: Interval, shift: Shift) -> Bool {
-  shift.start.round_up(interval * seconds_per_minute) - shift.start <= shift.length()
+  claim result == any move: Int { is_allowed(move, interval, shift) }
+
+  first = shift.start.round_up(interval * seconds_per_minute)
+  proof first_move_decides(first, interval, shift)
+  first - shift.start <= shift.length()
 }
 
 // An order of zero has no timing.
@@ -56,6 +60,16 @@ pub fn build(chain: [Pool], orders: [Order], rules: Rules) -> List<Delivery> {
   }
 
   claim if succeeds {
+    every delivery in result {
+      if delivery.timing is some(timing) { is_in_shift(timing.move, rules.shift) }
+    }
+  }
+
+  claim if succeeds {
+    every delivery in result { keeps_move_in_shift(delivery, rules) }
+  }
+
+  claim if succeeds {
     every later in 0..result.size {
       every sooner in 0..later {
         not is_listed_before(result[later].order, result[sooner].order)
@@ -70,6 +84,10 @@ pub fn build(chain: [Pool], orders: [Order], rules: Rules) -> List<Delivery> {
 
   prove every delivery in deliveries { leaves_no_one_short(delivery, chain, rules.share) } by {
     closest_leaves_no_one_short(delivery, chain, rules)
+  }
+
+  prove every delivery in deliveries { keeps_move_in_shift(delivery, rules) } by {
+    closest_keeps_move_in_shift(delivery, chain, rules)
   }
 
   deliveries
@@ -151,22 +169,37 @@ fn closest_timing(order: Order, lag: Step, rules: Rules) -> Timing {
 
   exact = order.wanted - lag
   move = if order.change > 0 { latest_move(exact, rules) } else { earliest_move(exact, rules) }
-  proof no_allowed_move_is_near(move, rules.interval)
+  proof gap_is_under_a_day(move, exact, rules)
   Timing { move, arrives: move + lag }
 }
 
 // An interval divides a day, so its multiples since 1970 are its multiples from each midnight.
-fn latest_move(limit: Time, rules: Rules) -> Time {
+fn latest_move(limit: Before2100, rules: Rules) -> Int {
+  claim result <= limit, is_allowed(result, rules.interval, rules.shift)
+  claim allows_none(result + 1, limit, rules)
+
   seconds = rules.interval * seconds_per_minute
-  usual = limit - limit % seconds
+  usual = limit - limit.floor_mod(seconds)
+  proof no_multiple_is_near(usual, rules.interval)
   if rules.shift.includes(usual) { return usual }
   end = rules.shift.last_end(usual)
-  end - end % seconds
+  move = end - end.floor_mod(seconds)
+  proof no_multiple_is_near(move, rules.interval)
+  proof last_multiple_is_in_shift(move, end, rules)
+  move
 }
 
-fn earliest_move(limit: Time, rules: Rules) -> Time {
+fn earliest_move(limit: Before2100, rules: Rules) -> Int {
+  claim result >= limit, is_allowed(result, rules.interval, rules.shift)
+  claim allows_none(limit, result - 1, rules)
+
   seconds = rules.interval * seconds_per_minute
   usual = limit.round_up(seconds)
+  proof no_multiple_is_near(usual, rules.interval)
   if rules.shift.includes(usual) { return usual }
-  rules.shift.next_start(usual).round_up(seconds)
+  start = rules.shift.next_start(usual)
+  move = start.round_up(seconds)
+  proof no_multiple_is_near(move, rules.interval)
+  proof first_multiple_is_in_shift(move, start, rules)
+  move
 }

@@ -60,6 +60,24 @@ pub spec fn is_in_shift(move: Int, shift: Shift) -> Bool {
   }
 }
 
+spec fn allows_none(from: Int, to: Int, rules: Rules) -> Bool {
+  every move: Int {
+    if from <= move <= to { not is_allowed(move, rules.interval, rules.shift) }
+  }
+}
+
+// If the timing that the order would have with no shift is within this one, it has that timing.
+spec fn keeps_move_in_shift(delivery: Delivery, rules: Rules) -> Bool {
+  timing = delivery.timing else return true
+  lag = Step.of(timing.arrives - timing.move) else return false
+  every usual: Timing {
+    if usual.is_closest(delivery.order, lag, rules.interval, shifts.all_day)
+        and is_in_shift(usual.move, rules.shift) {
+      timing == usual
+    }
+  }
+}
+
 spec fn is_on_time(order: Order, arrives: Int) -> Bool {
   if order.change > 0 { arrives <= order.wanted } else { arrives >= order.wanted }
 }
