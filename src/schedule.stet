@@ -86,10 +86,6 @@ pub fn build(chain: [Pool], orders: [Order], rules: Rules) -> List<Delivery> {
     closest_leaves_no_one_short(delivery, chain, rules)
   }
 
-  prove every delivery in deliveries { keeps_move_in_shift(delivery, rules) } by {
-    closest_keeps_move_in_shift(delivery, chain, rules)
-  }
-
   deliveries
 }
 

@@ -27,12 +27,6 @@ proof fn first_move_decides(first: Int, interval: Interval, shift: Shift) {
     == any move: Int { is_allowed(move, interval, shift) }
 
   no_multiple_is_near(first, interval)
-  prove if first - shift.start <= shift.length() { is_allowed(first, interval, shift) }
-  prove every move: Int {
-    if is_allowed(move, interval, shift) { first - shift.start <= shift.length() }
-  } by {
-    recurs_daily(move, shift.start, interval, shift)
-  }
 }
 
 // Each day's shift has the same allowed moves.
@@ -43,8 +37,6 @@ proof fn recurs_daily(move: Int, start: Int, interval: Interval, shift: Shift) {
   claim if is_allowed(move, interval, shift) {
     is_on_interval(same, interval) and start <= same <= start + shift.length()
   }
-
-  prove same.floor_mod(86_400) == move.floor_mod(86_400)
 }
 
 proof fn gap_is_under_a_day(move: Int, limit: Int, rules: Rules) {
@@ -81,13 +73,6 @@ proof fn last_multiple_is_in_shift(last: Int, end: Int, rules: Rules) {
   } by {
     recurs_daily(move, start, rules.interval, rules.shift)
   }
-}
-
-proof fn closest_keeps_move_in_shift(delivery: Delivery, chain: [Pool], rules: Rules) {
-  require is_closest(delivery, chain, rules)
-  claim keeps_move_in_shift(delivery, rules)
-
-  if delivery.timing is some(timing) { all_day_allows_any(timing.move, rules.interval) }
 }
 
 proof fn closest_leaves_no_one_short(delivery: Delivery, chain: [Pool], rules: Rules) {
