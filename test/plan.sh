@@ -5,7 +5,7 @@ here=$(dirname "$0")
 sample=$here/../samples/highline.csv
 header=turnout,change_ls,wanted
 
-# The plan in README.md.
+# The plans in README.md.
 cat > expected <<'END'
 move                change      flow
 2027-06-14 00:30  +200 L/s  2200 L/s
@@ -20,6 +20,21 @@ Tail End     +200 L/s  2027-06-14 08:00  2027-06-14 00:30  2027-06-14 07:58:07
 Tail End     -200 L/s  2027-06-15 08:00  2027-06-15 03:30  2027-06-15 08:01:06
 END
 "$PROGRAM" plan "$sample" "$here/../samples/orders.csv" --flow 2000 > plan
+diff expected plan
+
+cat > expected <<'END'
+move                change      flow
+2027-06-13 18:00  +350 L/s  2350 L/s
+2027-06-14 14:45   -85 L/s  2265 L/s
+2027-06-15 06:00  -200 L/s  2065 L/s
+
+turnout        change            wanted              move              arrives
+Orchard      +150 L/s  2027-06-14 06:00  2027-06-13 18:00  2027-06-13 20:31:46
+Baker Ditch   -85 L/s  2027-06-14 18:00  2027-06-14 14:45  2027-06-14 18:09:43
+Tail End     +200 L/s  2027-06-14 08:00  2027-06-13 18:00  2027-06-14 01:28:07
+Tail End     -200 L/s  2027-06-15 08:00  2027-06-15 06:00  2027-06-15 10:31:06
+END
+"$PROGRAM" plan "$sample" "$here/../samples/orders.csv" --flow 2000 --shift 06:00-18:00 > plan
 diff expected plan
 
 # Prints the seconds from the move to the arrival, for the last order in the file plan.
@@ -57,6 +72,14 @@ for stepper in fast reference; do
   diff expected plan
 done
 
+# A shift of one minute takes each of those as far as it can go, which is a minute short of a day.
+"$PROGRAM" plan canal.csv orders.csv --flow 0 --every 1 --wave-speed 0.1 --hours 8760 \
+  --shift 00:01-00:01 > plan
+grep -q '2000-01-01 00:00  1998-12-31 00:01  1999-12-31 00:01:00$' plan
+"$PROGRAM" plan canal.csv orders.csv --flow 0 --every 1 --wave-speed 0.1 --hours 8760 \
+  --shift 23:58-23:58 > plan
+grep -q '2099-12-31 23:59  2099-01-01 23:58  2100-01-01 23:58:00$' plan
+
 # 100,000 orders on a long canal, in which each rise is cut again a fortnight later.
 awk -f "$here/long_canal.awk" > canal.csv
 awk -v header=$header 'BEGIN {
@@ -72,6 +95,16 @@ awk -v header=$header 'BEGIN {
 awk 'NF == 6 { flow += $3; if ($5 != 777 + flow) exit 1 } END { if (flow != 0) exit 1 }' plan
 awk '/^T/ { print $1 "," $2 + 0 "," $4 " " $5 }' plan | sort > found
 tail -n +2 orders.csv | sort | cmp - found
+
+# With a shift, each order keeps its move if that was within it. Otherwise a rise goes back to the
+# shift's last move, and a cut waits for its first.
+"$PROGRAM" plan canal.csv orders.csv --flow 777 --shift 21:50-05:10 > shifted
+awk 'NF == 6 && $2 > "05:10" && $2 < "21:50" { exit 1 }' shifted
+grep '^T' plan > before
+grep '^T' shifted | paste before - | awk '
+  { clock = $7 > "05:10" && $7 < "21:50" ? ($2 > 0 ? "05:00" : "22:00") : $7 }
+  $15 != $6 || $16 != clock { exit 1 }
+  END { if (NR != 100000) exit 1 }'
 
 # A plan that couldn't be written mustn't look like a success.
 code=0
