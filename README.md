@@ -70,6 +70,7 @@ The orders are a CSV file that's read as the canal is. Either file may be `-`, b
 | `--flow` | the headgate's L/s before the first move | required | 0 to 1,000,000 |
 | `--share` | the percentage of an order that its farmer needs | 90 | whole, 50 to 100 |
 | `--every` | the minutes between allowed moves, from midnight | 15 | whole, and divides 1,440 |
+| `--shift` | when moves are allowed each day, as `HH:MM-HH:MM` | all day | 00:00 to 23:59, and holds a multiple of `--every` |
 | `--wave-speed`, `--hours`, `--stepper` | as for the table | | |
 
 Each order is worked out alone. Its need is `--share` percent of its size, rounded up to whole L/s,
@@ -90,6 +91,30 @@ too, but one with only its header gives the two tables' headings.
 
 Each distinct change is routed once, on all cores. On four, 100,000 orders of up to 1,000 L/s on 300
 pools take about 2 seconds.
+
+### Within a working shift
+    $ tmp/canal-lag plan samples/highline.csv samples/orders.csv --flow 2000 --shift 06:00-18:00
+    move                change      flow
+    2027-06-13 18:00  +350 L/s  2350 L/s
+    2027-06-14 14:45   -85 L/s  2265 L/s
+    2027-06-15 06:00  -200 L/s  2065 L/s
+
+    turnout        change            wanted              move              arrives
+    Orchard      +150 L/s  2027-06-14 06:00  2027-06-13 18:00  2027-06-13 20:31:46
+    Baker Ditch   -85 L/s  2027-06-14 18:00  2027-06-14 14:45  2027-06-14 18:09:43
+    Tail End     +200 L/s  2027-06-14 08:00  2027-06-13 18:00  2027-06-14 01:28:07
+    Tail End     -200 L/s  2027-06-15 08:00  2027-06-15 06:00  2027-06-15 10:31:06
+
+The shift is the same every day, and includes both of its ends. If the end is before the start, it
+runs over midnight, and if they're equal, it's that one time. Moves are still at multiples of
+`--every`.
+
+An order whose move is already within the shift keeps it. Otherwise a rise goes back to the last
+allowed time before that, and a cut waits for the first one after, which may be on another day. That
+holds even if the other way is nearer, since it would leave the farmer short. So Orchard's rise goes
+from 03:15 to 18:00 the day before: from 06:00, it would come two and a half hours late.
+
+Both tables show the moves as they'll be made, and the flow's limits apply to those.
 
 ## The model
 A change crosses a pool in length / wave speed, to the nearest second. Each second, the pool then
@@ -173,6 +198,10 @@ Proved of every plan, for all orders and options within the limits:
 - Each rise or cut has an allowed move, and arrives at that plus the table's lag for its threshold,
   with either stepper. A rise is never late, a cut is never early, and no allowed move would come
   closer without being so. An order of zero has no move.
+- An allowed move is a multiple of `--every` that's within the shift, so no move in either table is
+  outside it. With the default of all day, every multiple is allowed.
+- An order whose move would be within the shift anyway keeps that move.
+- The check of a shift against `--every` passes just when the shift holds one of its multiples.
 - In the model's flows for an order alone, its farmer has the share of a rise from when it's wanted,
   and keeps the share of a cut until then.
 - The orders go from the headgate down, then by `wanted`, then by their line numbers.
@@ -180,8 +209,8 @@ Proved of every plan, for all orders and options within the limits:
   Its flow is `--flow` plus all the orders moved so far, and that's always from 0 to 1,000,000.
 - Once the orders have been read, a plan is only refused if a lag is beyond `--hours`, and then that
   order is named, or if the flow would be out of range, and then the first such time is.
-- The plan is worked out with the flow, share, interval, wave speed, hours and stepper that were
-  asked for.
+- The plan is worked out with the flow, share, interval, shift, wave speed, hours and stepper that
+  were asked for.
 
 The proofs take the compiler, the claims of Stet's libraries, and enough memory for granted. They
 start from the parsed options and the files' decoded rows, and stop where a line's name and cells,
@@ -193,7 +222,7 @@ Only tested:
 - Reading the files' rows, cells and line numbers, and noticing a row that stray quotes have hidden
   or that was taken for the header.
 - That no good order is refused as it's read, and that an empty orders file is.
-- Reading and writing dates and times, and laying out a plan's two tables.
+- Reading and writing dates, times and shifts, and laying out a plan's two tables.
 - Reading the options, the messages and the exit codes.
 - Making a name safe to print, padding it, and writing the lines out.
 - The bench.
