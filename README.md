@@ -169,6 +169,14 @@ Changes above 32,767 L/s go one at a time, and so does a canal with a pool whose
 about 28,000 times its `routing` or more. The lags are the same either way.
 
 ## What's proved, and what's tested
+Two gaps apply to all of the proofs:
+- They start from the options and rows as they were read, and stop before the text is printed. That
+  every row of a file is found, and read rightly, is only tested. Stray quotes, such as ditto marks,
+  can still hide a row that has a mistake of its own.
+- They're about the model, whose flows are rounded to whole L/s, so "never late" and "never early"
+  go by its lags. Those are rough for a small order, even at the default share. On the sample canal,
+  10 L/s for Tail End is planned to come 8 minutes early, but with no rounding it's 30 minutes late.
+
 Proved, for all pools, flow changes and options within the limits:
 - Each column of the table has the reference stepper's lags for its change, entry for entry,
   whichever stepper builds it, in batches or one change at a time.
@@ -185,36 +193,36 @@ Proved, for all pools, flow changes and options within the limits:
     the sum, down to that pool, of the crossing times and one time constant for each bit of the
     threshold, which is four at 10 L/s. A pool's time constant is storage / routing, from the
     fixed-point number, rounded up to a second.
-- Each row that's read from the file becomes the next pool, with that row's numbers and turnout. So
-  the turnouts are in the order of their pools. Finding the rows in the file is only tested.
+- Each row that's read from the canal becomes the next pool, with that row's numbers and turnout.
 - The columns are the changes from `--from` to `--to`, in steps of `--by`. The table is built with
   the threshold, wave speed, hours and stepper that were asked for.
-- There's a line for each turnout, in that order, with its name and its own pool's lags. Each lag is
-  written in hours, minutes and seconds, or as `none` or `>`, under its change's heading.
+- There's a line for each turnout, from the headgate down, with its name and its own pool's lags.
+  Each is written in hours, minutes and seconds, or as `none` or `>`, under its change's heading.
 
 Proved of every plan, for all orders and options within the limits:
-- Each row that's read from the orders becomes one order, with that row's change and time, for the
-  only turnout that has its name. Each order is in the plan exactly once.
-- Each rise or cut has an allowed move, and arrives at that plus the table's lag for its threshold,
-  with either stepper. A rise is never late, a cut is never early, and no allowed move would come
-  closer without being so. An order of zero has no move.
-- An allowed move is a multiple of `--every` that's within the shift, so no move in either table is
-  outside it. With the default of all day, every multiple is allowed.
-- An order whose move would be within the shift anyway keeps that move.
-- The check of a shift against `--every` passes just when the shift holds one of its multiples.
-- In the model's flows for an order alone, its farmer has the share of a rise from when it's wanted,
-  and keeps the share of a cut until then.
-- The orders go from the headgate down, then by `wanted`, then by their line numbers.
+- Each row that's read from the orders is in the plan exactly once, with that row's change and time,
+  for the only turnout that has its name.
+- Each rise or cut arrives at its move plus the table's lag for its threshold, with either stepper.
+  An order of zero has no move.
+- Every move is at an allowed time: a multiple of `--every` that's within the shift. With the
+  default of all day, every multiple is allowed.
+- A rise is never late, and moves at the last allowed time that gets it there by `wanted`. A cut is
+  never early, and moves at the first allowed time that doesn't bring it before `wanted`.
+- Taking each order alone, a farmer has at least `--share` percent of a rise from when it's wanted.
+  Until a cut is wanted, the farmer still has that share of the water that's to be cut.
+- An order whose move would be within the shift anyway keeps that move. Any other rise goes earlier
+  and any other cut later, so a farmer may get up to a day of water that wasn't ordered.
+- A shift that's been read is accepted if it holds a multiple of `--every`, and refused otherwise.
+- The orders go from the headgate down, then by `wanted`, then by their lines in the file.
 - There's one move for each time at which any order moves, earliest first, with those orders' sum.
   Its flow is `--flow` plus all the orders moved so far, and that's always from 0 to 1,000,000.
-- Once the orders have been read, a plan is only refused if a lag is beyond `--hours`, and then that
-  order is named, or if the flow would be out of range, and then the first such time is.
+- Once the orders have been read, a plan is refused for just two reasons. One is a lag beyond
+  `--hours`, and the refusal has that order's line. The other is a flow out of range, and the
+  refusal has the first time at which it would be.
 - The plan is worked out with the flow, share, interval, shift, wave speed, hours and stepper that
   were asked for.
 
-The proofs take the compiler, the claims of Stet's libraries, and enough memory for granted. They
-start from the parsed options and the files' decoded rows, and stop where a line's name and cells,
-or a plan's moves and orders, are handed over to be written.
+The proofs take the compiler, the claims of Stet's libraries, and enough memory for granted.
 
 Only tested:
 - That the equations say what the words above do. The reference is compared with cases worked by
