@@ -1,0 +1,81 @@
+// These rules hold for both files, so each test tries both.
+import ./canal
+import ./orders
+
+table File    | header: Str                           | good_row: Str            | bad_row: Str {
+  canal_file  | "turnout,length_m,storage_m2,routing" | "Ash,900,5000,10"        | ",900 m,5000,10"
+  orders_file | "turnout,change_ls,wanted"            | "Ash,5,2027-06-14 08:00" | "Ash,5 L/s,8:00"
+}
+
+// How many pools or orders a file has, or else why it's refused.
+type Reading = rows(Int) | refused(Text)
+
+fn File.read(self, text: Str) -> Reading {
+  one_pool = "{File.canal_file.header}\n{File.canal_file.good_row}"
+  count = match self {
+    :canal_file => canal.parse(text, 1.5).chain.size
+    :orders_file => orders.parse(text, canal.parse(one_pool, 1.5)).size
+  }
+
+  :rows(count)
+}
+
+fn File.reading(self, text: Str) -> Reading {
+  @read(text) catch e { :refused("{e}") }
+}
+
+// What follows a row's own cells, where the header has two more columns.
+table Notes    | text: Str {
+  plain        | ",Smith,"
+  quoted       | `,"Smith, J", "6"" pipe"`
+  ditto_first  | `,",call first`
+  ditto_last   | `,Smith,"`
+  spaced_ditto | `,Smith, " `
+  both_dittos  | `,","`
+  short_ditto  | `,"`
+  opened       | `,Smith,"call`
+  closed       | `,Smith,first"`
+}
+
+type Line = good(Notes) | bad(Notes) | empty
+
+fn File.text_of(self, line: Line) -> Text {
+  match line {
+    :good(notes) => "{@good_row}{notes.text}"
+    :bad(notes) => "{@bad_row}{notes.text}"
+    :empty => ""
+  }
+}
+
+fn any_line() -> Line {
+  each(Notes.all.flat_map(notes => [Line.good(notes), Line.bad(notes)]) + [Line.empty])
+}
+
+// A line means the same whatever is on the others, so a file is refused just as its first bad line
+// would be alone.
+fn expect_a_row_for_each_line(file: File, lines: [Line], line_end: Str) {
+  header = "{file.header},farm,note{line_end}"
+  texts = lines.map(line => file.text_of(line))
+  found = file.reading(header + texts.join(line_end))
+  for above, text in texts {
+    if text.is_empty() { continue }
+    alone = file.reading("{header}{line_end.repeat(above)}{text}")
+    if alone is :refused(_) {
+      expect found == alone
+      return
+    }
+  }
+
+  expect found == :rows(texts.count(text => not text.is_empty()))
+}
+
+test "whatever two lines hold, each that isn't empty is one row, or the file is refused" {
+  expect_a_row_for_each_line(each(File.all), [any_line(), any_line(), :good(:plain)], "\n")
+}
+
+test "every line after the header that isn't empty is one row, or the file is refused" (
+  first: Notes,
+  rest: List<Line>,
+) {
+  expect_a_row_for_each_line(each(File.all), [Line.good(first)] + rest, each("\n", "\r\n"))
+}
