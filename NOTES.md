@@ -24,6 +24,7 @@
 12. The headgate's flow is always `--flow` plus all the orders moved so far, and is never negative.
 13. No move is ever outside the shift.
 14. An order whose move was already within the shift keeps it.
+15. Every line after the header that isn't empty is one pool or one order, or the file is refused.
 
 ## Other rules that a user would notice
 - The flow before a change plays no part in its lags, and turnouts take none of the table's change.
@@ -33,12 +34,8 @@
   tabs around a cell, quoted or not. Around a turnout's name, so is any white space, such as a
   no-break space.
 - Other columns may share a heading, but a file's own columns may each come only once.
-- A quoted cell may run over several lines, but is refused if it has as many commas as a row and
-  reads like one. Two stray quotes, such as ditto marks, do that to a row. A pool's row is known by
-  three numbers on their own, and an order's by any two of a turnout's name, a number and a time.
 - An orders file that's empty or has only empty lines is refused, with or without a byte-order mark.
-- An orders file with only a header is refused if that lacks one of the three columns, or runs over
-  several lines and reads like an order.
+- An orders file with only a header is refused if that lacks one of the three columns.
 - An empty line is skipped. A line of only spaces or commas is refused, since it may be a lost row.
 - A number with more decimal places than its limit allows is refused, and not rounded. Zeros at the
   end don't count.

@@ -39,6 +39,10 @@ It's a CSV file, or `-` for standard input, with a row for each pool from the he
 | `storage_m2` | m³ stored for each metre of depth | whole, 1 to 100,000,000 |
 | `routing` | m³/s over the check for each metre of depth | 0.001 to 1,000, to three places, and at most `storage_m2` |
 
+A row is one line, and so is the header. A quoted cell may hold commas and doubled quotes, but it
+can't run over several lines. A quote that's still open at the end of its line is refused, even in a
+note, since two ditto marks would look just the same and hide the rows between them.
+
 ## Planning the headgate's moves
     $ tmp/canal-lag plan samples/highline.csv samples/orders.csv --flow 2000
     move                change      flow
@@ -171,8 +175,7 @@ about 28,000 times its `routing` or more. The lags are the same either way.
 ## What's proved, and what's tested
 Two gaps apply to all of the proofs:
 - They start from the options and rows as they were read, and stop before the text is printed. That
-  every row of a file is found, and read rightly, is only tested. Stray quotes, such as ditto marks,
-  can still hide a row that has a mistake of its own.
+  every row of a file is found, and read rightly, is only tested.
 - They're about the model, whose flows are rounded to whole L/s, so "never late" and "never early"
   go by its lags. Those are rough for a small order, even at the default share. On the sample canal,
   10 L/s for Tail End is planned to come 8 minutes early, but with no rounding it's 30 minutes late.
@@ -227,8 +230,8 @@ The proofs take the compiler, the claims of Stet's libraries, and enough memory 
 Only tested:
 - That the equations say what the words above do. The reference is compared with cases worked by
   hand, a separately written model, and the exact solution for equal pools.
-- Reading the files' rows, cells and line numbers, and noticing a row that stray quotes have hidden
-  or that was taken for the header.
+- Reading the files' headers, rows, cells and line numbers. That includes the rule that every line
+  after the header that isn't empty is one pool or one order, or else the file is refused.
 - That no good order is refused as it's read, and that an empty orders file is.
 - Reading and writing dates, times and shifts, and laying out a plan's two tables.
 - Reading the options, the messages and the exit codes.

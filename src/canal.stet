@@ -18,8 +18,6 @@ data Row { turnout: Text?, length: Length, storage: Storage, routing: Routing }
 
 Row is csv.Csv { length as "length_m", storage as "storage_m2" }
 
-const numbers_per_pool = 3
-
 pub type Problem = drains_too_fast(line: Int) | no_turnouts
 
 Problem is Shown {
@@ -63,14 +61,13 @@ pub fn parse(text: Str, speed: WaveSpeed) -> Canal {
 
   var canal = Canal.new(), reader = sheet.reader()
   for line in text.lines() {
-    if not sheet.add_line<Row>(edit reader, line, "pool", is_like_pool) { continue }
+    if not sheet.add_line<Row>(edit reader, line) { continue }
     row = read_row(reader)
     pool = Pool.of(row.length, row.storage, row.routing, speed)
       else fail Problem.drains_too_fast(reader.line)
     canal.add_pool(pool, row.turnout)
   }
 
-  sheet.finish(edit reader)
   if canal.turnouts.is_empty() { fail Problem.no_turnouts }
   canal
 }
@@ -92,8 +89,4 @@ spec fn Canal.is_made_of(self, reads: [CallOf<read_row>], speed: WaveSpeed) -> B
 fn read_row(reader: csv.LineReader) -> Row {
   row = sheet.decode<Row>(reader)
   Row { ..row, turnout: sheet.name_in(row.turnout) }
-}
-
-fn is_like_pool(pieces: [Str]) -> Bool {
-  pieces.count(piece => piece.to_float() is not none) >= numbers_per_pool
 }

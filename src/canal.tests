@@ -70,7 +70,7 @@ test "two ditto marks don't hide the pool between them" {
     ,900,5000,10,"
     Sand Hollow,4200,21000,9,earth
     """
-  expect refusal(text) == "a quote runs on over the next pool's row, on line 3"
+  expect refusal(text) == "a quote isn't closed, on line 3 (a cell can't run over several lines)"
 }
 
 // Turns each line's cells round, so that any column can come first or last.
@@ -100,10 +100,18 @@ test "wherever two stray quotes fall, the file is refused or keeps all of its po
   }
 }
 
-test "a note may have commas, numbers and several lines" {
-  note = each("lined 1998, 2004, 2011, 2019, 2026", "1998\n2004\n2011", "Ann, Bo, Cy,\nDi, or Ed")
-  expect parse("turnout,length_m,storage_m2,routing,notes\nA,3,4,1,\"{note}\"", 1.5)
-    == parse("{header}A,3,4,1", 1.5)
+const with_notes = "turnout,length_m,storage_m2,routing,notes\n"
+
+test "a note may have commas, numbers and doubled quotes" {
+  note = each("lined 1998, 2004, 2011, 2019, 2026", `6"" pipe, ""new""`)
+  expect parse("{with_notes}A,3,4,1,\"{note}\"", 1.5) == parse("{header}A,3,4,1", 1.5)
+}
+
+test "no cell may run over several lines, even in the header" {
+  note = each("1998\n2004\n2011", "Ann, Bo, Cy,\nDi, or Ed", "\r\n")
+  expect parse("{with_notes}A,3,4,1,\"{note}\"", 1.5) fails sheet.OpenQuote { line: 2 }
+  expect parse("{header}\n\"{note}\",3,4,1", 1.5) fails sheet.OpenQuote { line: 3 }
+  expect parse("\"{note}\",{header}x,A,3,4,1", 1.5) fails sheet.OpenQuote { line: 1 }
 }
 
 test "other columns are ignored, even if they have the same name" {
@@ -175,7 +183,7 @@ test "one of the canal's own columns can't be given twice" {
 test "a file that isn't CSV is refused, with the line" {
   expect refusal("{header}A,1,1,1\n\"B,1,1,1\nC,1,1,1\n")
     .starts_with("a quote isn't closed, on line 3")
-  expect refusal("{header}\"A\nB\",1,1,1\n12\" pipe,1,1,1\n")
+  expect refusal("{header}\"A\",1,1,1\n\n12\" pipe,1,1,1\n")
     .starts_with("an unquoted cell contains a quote, on line 4")
 }
 
@@ -187,7 +195,7 @@ test "spaces around a quoted cell don't count" {
 }
 
 test "a name that's only white space, of any kind, is no turnout" {
-  space = each("\u{a0}", "\u{3000}", " \u{a0}\t", "\n")
+  space = each("\u{a0}", "\u{3000}", " \u{a0}\t", "\u{2028}")
   expect parse("{header}\"{space}\",3,4,1\n\"{space}Mill{space}\",9,9,1", 1.5)
     == parse("{header},3,4,1\nMill,9,9,1", 1.5)
 }

@@ -3,9 +3,9 @@ import csv
 import ./calendar { Wanted }
 import ./canal { Canal, Turnout }
 import ./pools { FlowChange }
-import ./sheet { HiddenRow }
+import ./sheet
 
-// The line is where its row starts in the file.
+// The line is its row's, in the file.
 pub data Order { line: Int, turnout: Turnout, change: FlowChange, wanted: Wanted }
 
 data Row { turnout: Text?, change: FlowChange, wanted: Text }
@@ -48,16 +48,15 @@ pub fn parse(text: Str, canal: Canal) -> List<Order> {
     invariant are_made_of(orders, read_row.calls, canal)
 
     had_header = not reader.names.is_empty()
-    if sheet.add_line<Row>(edit reader, line, "order", pieces => is_like_order(pieces, by_name)) {
+    if sheet.add_line<Row>(edit reader, line) {
       orders.push(order_of(read_row(reader), reader.line, by_name))
     } else if not had_header {
       header_line = reader.line
     }
   }
 
-  sheet.finish(edit reader)
   if reader.names.is_empty() { fail EmptyFile {} }
-  if orders.is_empty() { check_lone_header(reader.names, header_line, by_name) }
+  if orders.is_empty() { check_lone_header(reader.names, header_line) }
   orders
 }
 
@@ -86,22 +85,9 @@ fn order_of(row: Row, line: Int, by_name: TurnoutsByName) -> Order {
 }
 
 // A wrong header is only noticed when a row doesn't fit it. So one with no rows may really be an
-// order, or have swallowed them all.
-fn check_lone_header(headings: [Text], line: Int, by_name: TurnoutsByName) {
+// order.
+fn check_lone_header(headings: [Text], line: Int) {
   if not csv.column_names<Row>().all(name => headings.any(heading => heading.trim() == name)) {
     fail Problem { mistake: :missing_column, line }
   }
-
-  header = headings.join(",")
-  if header.has('\n') and is_like_order(sheet.pieces_of(header), by_name) {
-    fail HiddenRow { subject: "order", line }
-  }
-}
-
-// Two of an order's three values are enough, since the hidden row may have a mistake of its own.
-fn is_like_order(pieces: [Str], by_name: TurnoutsByName) -> Bool {
-  has_name = pieces.any(piece => sheet.name_in(piece) is some(name) and by_name.has(name))
-  has_change = pieces.any(piece => piece.to_float() is not none)
-  has_time = pieces.any(piece => calendar.parse(piece) is not none)
-  Int(has_name) + Int(has_change) + Int(has_time) >= 2
 }

@@ -89,7 +89,7 @@ test "an order with no header above it isn't taken for the header" {
 test "two ditto marks don't hide the order between them, even if it has a mistake" {
   hidden = each("Ash,7,{noon}", "Elm,7,{noon}", "Ash,,{noon}", "Ash,7,noon")
   expect refusal("turnout,change_ls,wanted,notes\nAsh,5,{noon},\"\n{hidden},\"")
-    == "a quote runs on over the next order's row, on line 2"
+    == "a quote isn't closed, on line 2 (a cell can't run over several lines)"
 }
 
 test "wherever two stray quotes fall, the file is refused or keeps all of its orders" {
@@ -112,8 +112,15 @@ test "wherever two stray quotes fall, the file is refused or keeps all of its or
   }
 }
 
-test "a note may have commas, numbers and several lines" {
-  note = each("gates 3, 4, and 5,\ncall first", "Ash, 5, {noon}, again", "Ash\n5\n{noon}")
-  expect read_orders("turnout,change_ls,wanted,notes\nAsh,5,{noon},\"{note}\"")
-    == read_orders("{header}Ash,5,{noon}")
+const with_notes = "turnout,change_ls,wanted,notes\n"
+
+test "a note may have commas, numbers and doubled quotes" {
+  note = each("Ash, 5, {noon}, again", `6"" pipe, ""new""`)
+  expect read_orders("{with_notes}Ash,5,{noon},\"{note}\"") == read_orders("{header}Ash,5,{noon}")
+}
+
+test "no cell may run over several lines, even in a header with no rows" {
+  note = each("gates 3, 4, and 5,\ncall first", "Ash\n5\n{noon}")
+  expect read_orders("{with_notes}Ash,5,{noon},\"{note}\"") fails sheet.OpenQuote { line: 2 }
+  expect read_orders("\u{feff}\n\"{note}\",{header}") fails sheet.OpenQuote { line: 2 }
 }
