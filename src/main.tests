@@ -522,3 +522,16 @@ test "even an honest note can't run over several lines" with scenarios {
     expect run_plan(quick_pools, rows, "--flow 100") == refused("in the orders, {open_quote(2)}")
   })
 }
+
+test "a header that lacks a column is blamed, and not the row below it" with scenarios {
+  rows = "Ash,50,2027-06-14 09:00\nBirch,60,2027-06-14 10:00\n"
+  with_tool(() => {
+    expect run_plan(quick_pools, "turnout,change,wanted\n{rows}", "--flow 100")
+      == refused("in the orders, the header lacks the column change_ls, on line 1")
+    expect run_plan(quick_pools, rows, "--flow 100") == refused(
+      "in the orders, the header lacks the columns turnout, change_ls, wanted, on line 1"
+    )
+    expect run_command("table -", input: "turnout,length,storage_m2,routing\nAsh,899,1,1\n")
+      == refused("the header lacks the column length_m, on line 1")
+  })
+}
