@@ -79,3 +79,24 @@ test "every line after the header that isn't empty is one row, or the file is re
 ) {
   expect_a_row_for_each_line(each(File.all), [Line.good(first)] + rest, each("\n", "\r\n"))
 }
+
+test "whichever columns a header lacks, they're named with its line, whatever follows it" {
+  file = each(File.all)
+  typo = each("s", "\u{a0}", "\u{c}")  // Only spaces and tabs around a heading don't count.
+  var headings = List<Text>(), lacking = List<Text>()
+  for name in file.header.split(',') {
+    if each(true, false) {
+      headings.push(" {name}\t")
+    } else {
+      headings.push("{name}{typo}")
+      lacking.push(name)
+    }
+  }
+
+  if lacking.is_empty() { return }
+  above = each(0, 2)
+  below = each("", "\n\n{file.good_row}", "\n{file.bad_row}", "\nshort", "\n\"")
+  columns = if lacking.size == 1 { "column" } else { "columns" }
+  expect file.reading("{"\n".repeat(above)}{headings.join(",")}{below}")
+    == :refused("the header lacks the {columns} {lacking.join(", ")}, on line {above + 1}")
+}
