@@ -35,7 +35,8 @@
   no-break space.
 - Other columns may share a heading, but a file's own columns may each come only once.
 - An orders file that's empty or has only empty lines is refused, with or without a byte-order mark.
-- An orders file with only a header is refused if that lacks one of the three columns.
+- In both files, a header that lacks any columns is refused with their names and its own line,
+  whether or not rows follow.
 - An empty line is skipped. A line of only spaces or commas is refused, since it may be a lost row.
 - A number with more decimal places than its limit allows is refused, and not rounded. Zeros at the
   end don't count.

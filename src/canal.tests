@@ -51,7 +51,7 @@ test "a refusal says where the mistake is" {
   expect refusal("{header}A,1,1")
     == "a row has a different number of cells than the header, on line 2"
   expect refusal("turnout,length_m,routing\nA,1,1")
-    == "storage_m2: there's no column with this name, on line 2"
+    == "the header lacks the column storage_m2, on line 1"
 }
 
 test "a damaged file is refused, or has a pool for each of its turnouts" (position: u8, byte: u8?) {

@@ -12,12 +12,11 @@ data Row { turnout: Text?, change: FlowChange, wanted: Text }
 
 Row is csv.Csv { change as "change_ls" }
 
-table Mistake    | message: LogLine {
-  missing_column | "the header needs the columns turnout, change_ls and wanted"
-  blank_name     | "turnout: can't be blank"
-  unknown_name   | "turnout: no turnout of the canal has this name"
-  shared_name    | "turnout: several turnouts of the canal have this name"
-  bad_time       | "wanted: must be YYYY-MM-DD HH:MM, in 2000 to 2099"
+table Mistake  | message: LogLine {
+  blank_name   | "turnout: can't be blank"
+  unknown_name | "turnout: no turnout of the canal has this name"
+  shared_name  | "turnout: several turnouts of the canal have this name"
+  bad_time     | "wanted: must be YYYY-MM-DD HH:MM, in 2000 to 2099"
 }
 
 pub data Problem { mistake: Mistake, line: Int }
@@ -43,20 +42,16 @@ pub fn parse(text: Str, canal: Canal) -> List<Order> {
   }
 
   by_name = canal.turnouts.group_by(turnout => turnout.name)
-  var orders = List<Order>(), reader = sheet.reader(), header_line = 0
+  var orders = List<Order>(), reader = sheet.reader()
   for line in text.lines() {
     invariant are_made_of(orders, read_row.calls, canal)
 
-    had_header = not reader.names.is_empty()
     if sheet.add_line<Row>(edit reader, line) {
       orders.push(order_of(read_row(reader), reader.line, by_name))
-    } else if not had_header {
-      header_line = reader.line
     }
   }
 
   if reader.names.is_empty() { fail EmptyFile {} }
-  if orders.is_empty() { check_lone_header(reader.names, header_line) }
   orders
 }
 
@@ -82,12 +77,4 @@ fn order_of(row: Row, line: Int, by_name: TurnoutsByName) -> Order {
   [turnout] = named else fail Problem { mistake: :shared_name, line }
   wanted = calendar.parse(row.wanted) else fail Problem { mistake: :bad_time, line }
   Order { line, turnout, change: row.change, wanted }
-}
-
-// A wrong header is only noticed when a row doesn't fit it. So one with no rows may really be an
-// order.
-fn check_lone_header(headings: [Text], line: Int) {
-  if not csv.column_names<Row>().all(name => headings.any(heading => heading.trim() == name)) {
-    fail Problem { mistake: :missing_column, line }
-  }
 }

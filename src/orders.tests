@@ -82,8 +82,10 @@ test "a bad row is refused, with its line" {
 }
 
 test "an order with no header above it isn't taken for the header" {
-  expect refusal("\n{each("Ash,5,{noon}", "turnout,change,wanted")}\n\n")
-    == "the header needs the columns turnout, change_ls and wanted, on line 2"
+  expect refusal("\nAsh,5,{noon}\n\n")
+    == "the header lacks the columns turnout, change_ls, wanted, on line 2"
+  expect refusal("\nturnout,change,wanted\n\n")
+    == "the header lacks the column change_ls, on line 2"
 }
 
 test "two ditto marks don't hide the order between them, even if it has a mistake" {

@@ -10,6 +10,9 @@ const file_format = csv.Options {
   max_row_bytes: system.no_limit,
 }
 
+// What decoding trims from a heading or a cell.
+const padding = ascii_set(" \t")
+
 // Two stray quotes, such as ditto marks, would make one cell of all the rows between them, and
 // nobody could tell that from a long note. So a row is one line, and so is the header.
 pub data OpenQuote { line: Int }
@@ -17,6 +20,15 @@ pub data OpenQuote { line: Int }
 OpenQuote is Shown {
   fn text(self) -> LogLine {
     "a quote isn't closed, on line {@line} (a cell can't run over several lines)"
+  }
+}
+
+pub data MissingColumns { names: List<Text>, line: Int }
+
+MissingColumns is Shown {
+  fn text(self) -> Text {
+    columns = if @names.size == 1 { "column" } else { "columns" }
+    "the header lacks the {columns} {@names.join(", ")}, on line {@line}"
   }
 }
 
@@ -29,7 +41,10 @@ pub fn add_line<Row: csv.Csv>(edit lines: csv.LineReader, line: Str) -> Bool {
     :row => true
     :need_input => {
       if lines.is_mid_row() { fail OpenQuote { line: lines.line } }
-      if not had_header { check_header<Row>(lines.names, lines.line) }
+      if not had_header and not lines.names.is_empty() {
+        check_header<Row>(lines.names, lines.line)
+      }
+
       false
     }
     :invalid(kind) => fail csv_error(kind, lines.error_line())
@@ -47,7 +62,10 @@ pub fn name_in(cell: Text?) -> Text? {
 }
 
 fn check_header<Row: csv.Csv>(headings: [Text], line: Int) {
-  for name in csv.column_names<Row>() {
+  names = csv.column_names<Row>()
+  missing = names.filter(name => not headings.any(heading => heading.trim_chars(padding) == name))
+  if not missing.is_empty() { fail MissingColumns { names: missing, line } }
+  for name in names {
     if headings.count(heading => heading.trim() == name) > 1 {
       fail csv_error(:duplicate_column, line)
     }
