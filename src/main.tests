@@ -535,3 +535,31 @@ test "a header that lacks a column is blamed, and not the row below it" with sce
       == refused("the header lacks the column length_m, on line 1")
   })
 }
+
+test "plans from sheets that were exported to three places" with scenarios {
+  canal_text = "turnout,length_m,storage_m2,routing\nA,900.000,5000.000,10.000\n"
+  rows = """
+    turnout,change_ls,wanted
+    A,150.000,2027-06-14 06:00
+    A,-85.000,2027-06-14 12:00
+    A,0.000,2027-06-14 13:00
+    A,1.000,2027-06-14 18:00
+
+    """
+  stdout = """
+    move                change     flow
+    2027-06-14 05:30  +150 L/s  250 L/s
+    2027-06-14 12:00   -85 L/s  165 L/s
+    2027-06-14 17:45    +1 L/s  166 L/s
+
+    turnout    change            wanted              move              arrives
+    A        +150 L/s  2027-06-14 06:00  2027-06-14 05:30  2027-06-14 05:58:54
+    A         -85 L/s  2027-06-14 12:00  2027-06-14 12:00  2027-06-14 12:10:53
+    A           0 L/s  2027-06-14 13:00              none                 none
+    A          +1 L/s  2027-06-14 18:00  2027-06-14 17:45  2027-06-14 17:59:10
+
+    """
+  with_tool(() => {
+    expect run_plan(canal_text, rows, "--flow 100") == CommandResult { stdout }
+  })
+}
