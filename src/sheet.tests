@@ -100,3 +100,49 @@ test "whichever columns a header lacks, they're named with its line, whatever fo
   expect file.reading("{"\n".repeat(above)}{headings.join(",")}{below}")
     == :refused("the header lacks the {columns} {lacking.join(", ")}, on line {above + 1}")
 }
+
+// The columns that hold numbers.
+type Column = length_m | storage_m2 | routing | change_ls
+
+// Reads a canal and an order that have this cell in the column, on line 3. The turnout's name and
+// a note look like numbers too.
+fn read_with(column: Column, cell: Str) -> (canal.Canal, List<orders.Order>) {
+  [length, storage, routing, change] = Column.all.map(other => {
+    if other == column { "{cell}" } else if other == :routing { "1" } else { "2000" }
+  }) else panic("there are four columns")
+
+  pools = canal.parse(
+    "note, {File.canal_file.header}\n\n\"a,\"\"1.000\",7.000,{length},{storage},{routing}",
+    1.5,
+  )
+  ordered = orders.parse(
+    "{File.orders_file.header},note,note\n\n7.000,{change},2027-06-14 08:00,,1.000",
+    pools,
+  )
+  expect pools.turnouts[0].name == "7.000"
+  (pools, ordered)
+}
+
+fn outcome(column: Column, cell: Str) -> Text {
+  (pools, ordered) = read_with(column, cell) catch e { return "{e}" }
+  "{pools.chain} {ordered}"
+}
+
+type Digits = Int where -1_100_000 <= it <= 1_100_000
+
+test "zeros after a number's point never count, whether it's read or refused" (whole: Digits) {
+  column = each(Column.all)
+  fraction = each("", "5", "25", "001")
+  plain = outcome(column, if fraction == "" { "{whole}" } else { "{whole}.{fraction}" })
+  for zeros in [1, 2, 3, 4, 6, 30] {
+    number = "{whole}.{fraction}{"0".repeat(zeros)}"
+    for cell in [number, " {number}\t", "\"{number} \""] { expect outcome(column, cell) == plain }
+  }
+}
+
+test "a point never marks thousands" {
+  column = each(Column.length_m, Column.storage_m2, Column.change_ls)
+  expect read_with(column, each("1.000", "+1.000", "001.000")) == read_with(column, "1")
+  expect outcome(column, each("1.500", "1.001", "1.000.000", "\"1,000.000\"", "1e+02.000", "x.000"))
+    == "{column.name}: must be a whole number, on line 3"
+}
