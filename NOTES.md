@@ -38,8 +38,7 @@
 - In both files, a header that lacks any columns is refused with their names and its own line,
   whether or not rows follow.
 - An empty line is skipped. A line of only spaces or commas is refused, since it may be a lost row.
-- A number with more decimal places than its limit allows is refused, and not rounded. Zeros at the
-  end don't count.
+- A number with more decimal places than its limit allows is refused, and not rounded.
 - Every pool adds at least a second, however small it is.
 - A change that arrives in the last second of `--hours` is listed with its lag.
 - The bench's threshold is 10 L/s, so it refuses a smaller `--change`.

@@ -43,6 +43,9 @@ A row is one line, and so is the header. A quoted cell may hold commas and doubl
 can't run over several lines. A quote that's still open at the end of its line is refused, even in a
 note, since two ditto marks would look just the same and hide the rows between them.
 
+In a cell, a point is always a decimal point, and zeros at the end never count. So `1.000` is one,
+`900.000` is a whole number, and `1.500` isn't.
+
 ## Planning the headgate's moves
     $ tmp/canal-lag plan samples/highline.csv samples/orders.csv --flow 2000
     move                change      flow

@@ -87,6 +87,6 @@ spec fn Canal.is_made_of(self, reads: [CallOf<read_row>], speed: WaveSpeed) -> B
 }
 
 fn read_row(reader: csv.LineReader) -> Row {
-  row = sheet.decode<Row>(reader)
+  row = sheet.decode<Row>(reader, whole_columns: ["length_m", "storage_m2"])
   Row { ..row, turnout: sheet.name_in(row.turnout) }
 }

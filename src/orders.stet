@@ -67,7 +67,7 @@ spec fn are_made_of(orders: [Order], reads: [CallOf<read_row>], canal: Canal) ->
 }
 
 fn read_row(reader: csv.LineReader) -> Row {
-  row = sheet.decode<Row>(reader)
+  row = sheet.decode<Row>(reader, whole_columns: ["change_ls"])
   Row { ..row, turnout: sheet.name_in(row.turnout) }
 }
 

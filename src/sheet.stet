@@ -10,6 +10,8 @@ const file_format = csv.Options {
   max_row_bytes: system.no_limit,
 }
 
+const cell_format = csv.RecordOptions { trim_cells: true }
+
 // What decoding trims from a heading or a cell.
 const padding = ascii_set(" \t")
 
@@ -51,8 +53,32 @@ pub fn add_line<Row: csv.Csv>(edit lines: csv.LineReader, line: Str) -> Bool {
   }
 }
 
-pub fn decode<Row: csv.Csv + Owned>(lines: csv.LineReader) -> Row {
-  lines.decode<Row>(csv.RecordOptions { trim_cells: true })
+// The csv library reads 900.00 and 900.0000 as whole numbers, but not 900.000, whatever its decimal
+// mark is. So a row with such a cell in one of `whole_columns` is read again, with one more zero.
+pub fn decode<Row: csv.Csv + Owned>(lines: csv.LineReader, whole_columns: [Str]) -> Row {
+  var to_lengthen = List<Int>()
+  for column, cell in lines.row {
+    if not cell.trim_chars(padding).ends_with(".000") { continue }
+    heading = lines.names.get(column) else panic("a row has a cell for each heading")
+    if whole_columns.has(heading.trim_chars(padding)) { to_lengthen.push(column) }
+  }
+
+  if to_lengthen.is_empty() { return lines.decode<Row>(cell_format) }
+  var cells = copy lines.row
+  for column, edit cell in cells {
+    if to_lengthen.has(column) { cell = "{cell.trim_chars(padding)}0" }
+  }
+
+  var again = reader()
+  _ = again.add_line(line_of(lines.names))
+  :row = again.add_line(line_of(cells)) else panic("a row that's written out reads back")
+  again.decode<Row>(cell_format) catch e { fail csv.RecordError { ..e, line: lines.line } }
+}
+
+fn line_of(cells: [Text]) -> Text {
+  var line = ""
+  csv.add_exact_row(edit line, cells, ',')
+  line
 }
 
 // Decoding only trims spaces and tabs, and a cell that looks blank may hold a no-break space.

@@ -146,3 +146,8 @@ test "a point never marks thousands" {
   expect outcome(column, each("1.500", "1.001", "1.000.000", "\"1,000.000\"", "1e+02.000", "x.000"))
     == "{column.name}: must be a whole number, on line 3"
 }
+
+test "a whole number may have an exponent" {
+  column = each(Column.length_m, Column.storage_m2, Column.change_ls)
+  expect read_with(column, each("1e+03", "1.000e+03")) == read_with(column, "1000")
+}
