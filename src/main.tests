@@ -563,3 +563,11 @@ test "plans from sheets that were exported to three places" with scenarios {
     expect run_plan(canal_text, rows, "--flow 100") == CommandResult { stdout }
   })
 }
+
+test "a second shift exits with 2, and is named" with scenarios {
+  rows = "{orders_header}Orchard,150,2027-06-14 12:00\n"
+  with_tool(() => {
+    result = run_plan(highline, rows, "--flow 150 --shift 06:00-10:00 --shift 14:00-18:00")
+    expect result.exit_code == 2 and result.stdout == "" and result.stderr.contains("--shift")
+  })
+}
