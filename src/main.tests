@@ -571,3 +571,27 @@ test "a second shift exits with 2, and is named" with scenarios {
     expect result.exit_code == 2 and result.stdout == "" and result.stderr.contains("--shift")
   })
 }
+
+test "no shift is ever dropped, however two are written, even if they're equal" with scenarios {
+  forms = ["--shift 06:00-10:00", "--shift=06:00-10:00", "--shift 00:00-23:59"]
+  with_tool(() => {
+    for first in forms {
+      expect run_plan(quick_pools, orders_header, "{first} --flow 0").exit_code == 0
+      for second in forms[..] + ["--shift 07:01-07:01", "--shift 14:00-18:00 --shift 20:00-22:00"] {
+        result = run_plan(quick_pools, orders_header, "{first} --flow 0 {second}")
+        expect result.exit_code == 2 and result.stdout == ""
+        expect result.stderr.contains("--shift") and result.stderr.contains("only be given once")
+      }
+    }
+  })
+}
+
+test "any other option may be given twice, and the last one counts" with scenarios {
+  rows = "{orders_header}Ash,50,2027-06-14 09:00\n"
+  options = "--flow 5 --every 60 --shift 06:00-18:00"
+  with_tool(() => {
+    once = run_plan(quick_pools, rows, options)
+    expect once.exit_code == 0
+    expect run_plan(quick_pools, rows, "--flow 9 --every 1 {options}") == once
+  })
+}
