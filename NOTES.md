@@ -45,6 +45,8 @@
 - An order of zero still has to name one turnout. A shared name only matters if an order uses it.
 - Two orders that are just alike both count.
 - Only the flow after all of one time's orders has to be in range, and not the flow between them.
+- A second `--shift` is refused, even an equal one. Any other option of a table or a plan may be
+  given again, and its last value counts.
 - A shift that holds no multiple of `--every` is refused even if there are no orders.
 - Only the moves have to be within the shift, and not the arrivals. `--hours` limits an order's lag,
   and not how far the shift moves it.

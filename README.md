@@ -77,7 +77,7 @@ The orders are a CSV file that's read as the canal is. Either file may be `-`, b
 | `--flow` | the headgate's L/s before the first move | required | 0 to 1,000,000 |
 | `--share` | the percentage of an order that its farmer needs | 90 | whole, 50 to 100 |
 | `--every` | the minutes between allowed moves, from midnight | 15 | whole, and divides 1,440 |
-| `--shift` | when moves are allowed each day, as `HH:MM-HH:MM` | all day | 00:00 to 23:59, and holds a multiple of `--every` |
+| `--shift` | when moves are allowed each day, as `HH:MM-HH:MM` | all day | 00:00 to 23:59, holds a multiple of `--every`, and is given only once |
 | `--wave-speed`, `--hours`, `--stepper` | as for the table | | |
 
 Each order is worked out alone. Its need is `--share` percent of its size, rounded up to whole L/s,

@@ -126,6 +126,10 @@ fn print_plan(canal_file: Path?, orders_file: Path?, options: PlanOptions) -> u8
     every move in moves { schedule.is_in_shift(move.at, options.shift) }
   }
 
+  if times_given("--shift") > 1 {
+    return cli.report(cli.invalid("canal-lag plan", "--shift can only be given once"))
+  }
+
   if canal_file is none and orders_file is none {
     return cli.report(cli.invalid("canal-lag plan", "CANAL and ORDERS can't both be -"))
   }
@@ -153,6 +157,18 @@ fn print_plan(canal_file: Path?, orders_file: Path?, options: PlanOptions) -> u8
 fn print_timings(options: BenchOptions) -> u8 {
   timings = options.sizes.map(size => bench.report(size, options.change)).join("\n")
   print(add => add(timings))
+}
+
+// The cli library keeps a repeated option's last value, or else refuses every repeat. A List would
+// see them all, but --help would then say that the option can be repeated.
+fn times_given(option: Str) -> Int {
+  var count = 0
+  for argument in Env.args() {
+    if argument == "--" { break }  // The rest are files.
+    if argument.cut('=').0 == option { count += 1 }
+  }
+
+  count
 }
 
 data Unreadable { exit_code: u8, message: Text }

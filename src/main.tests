@@ -580,7 +580,13 @@ test "no shift is ever dropped, however two are written, even if they're equal" 
       for second in forms[..] + ["--shift 07:01-07:01", "--shift 14:00-18:00 --shift 20:00-22:00"] {
         result = run_plan(quick_pools, orders_header, "{first} --flow 0 {second}")
         expect result.exit_code == 2 and result.stdout == ""
-        expect result.stderr.contains("--shift") and result.stderr.contains("only be given once")
+        expect result.stderr.contains(
+          if second.contains("07:01") {
+            "--shift holds no"
+          } else {
+            "--shift can only be given once"
+          }
+        )
       }
     }
   })
@@ -593,5 +599,12 @@ test "any other option may be given twice, and the last one counts" with scenari
     once = run_plan(quick_pools, rows, options)
     expect once.exit_code == 0
     expect run_plan(quick_pools, rows, "--flow 9 --every 1 {options}") == once
+  })
+}
+
+test "a file that's named --shift isn't a second shift" with scenarios {
+  with_tool(() => {
+    write_file("--shift", orders_header)
+    expect run_command("plan --flow 0 --shift 06:00-18:00 -- canal.csv --shift").exit_code == 0
   })
 }
