@@ -608,3 +608,64 @@ test "a file that's named --shift isn't a second shift" with scenarios {
     expect run_command("plan --flow 0 --shift 06:00-18:00 -- canal.csv --shift").exit_code == 0
   })
 }
+
+fn warning(line: Int) -> Text {
+  "canal-lag: warning: the cut on line {line} is overtaken by a rise at the same turnout\n"
+}
+
+test "warns that a short break becomes double water, and keeps the plan" with scenarios {
+  rows = "{orders_header}Tail End,-200,2027-06-14 08:00\nTail End,200,2027-06-14 10:00\n"
+  stdout = """
+    move                change     flow
+    2027-06-14 02:30  +200 L/s  400 L/s
+    2027-06-14 03:30  -200 L/s  200 L/s
+
+    turnout     change            wanted              move              arrives
+    Tail End  -200 L/s  2027-06-14 08:00  2027-06-14 03:30  2027-06-14 08:01:06
+    Tail End  +200 L/s  2027-06-14 10:00  2027-06-14 02:30  2027-06-14 09:58:07
+
+    """
+  with_tool(() => {
+    expect run_plan(highline, rows, "--flow 200") == CommandResult { stdout, stderr: warning(2) }
+  })
+}
+
+test "warns of a night's break that only the shift undoes" with scenarios {
+  rows = """
+    turnout,change_ls,wanted
+    Ash,100,2027-06-14 06:00
+    Ash,-100,2027-06-14 18:30
+    Ash,100,2027-06-15 06:00
+    Ash,-100,2027-06-15 12:00
+
+    """
+  stdout = """
+    move                change     flow
+    2027-06-13 18:00  +100 L/s  100 L/s
+    2027-06-14 18:00  +100 L/s  200 L/s
+    2027-06-15 06:00  -100 L/s  100 L/s
+    2027-06-15 11:45  -100 L/s    0 L/s
+
+    turnout    change            wanted              move              arrives
+    Ash      +100 L/s  2027-06-14 06:00  2027-06-13 18:00  2027-06-13 18:15:00
+    Ash      -100 L/s  2027-06-14 18:30  2027-06-15 06:00  2027-06-15 06:15:00
+    Ash      +100 L/s  2027-06-15 06:00  2027-06-14 18:00  2027-06-14 18:15:00
+    Ash      -100 L/s  2027-06-15 12:00  2027-06-15 11:45  2027-06-15 12:00:00
+
+    """
+  options = "--flow 0 --wave-speed 1"
+  with_tool(() => {
+    expect run_plan(quick_pools, rows, "{options} --shift 06:00-18:00")
+      == CommandResult { stdout, stderr: warning(3) }
+    all_day = run_plan(quick_pools, rows, options)
+    expect all_day.exit_code == 0 and all_day.stderr == ""
+  })
+}
+
+test "a refused plan has no warnings" with scenarios {
+  rows = "{orders_header}Tail End,-200,2027-06-14 08:00\nTail End,200,2027-06-14 10:00\n"
+  with_tool(() => {
+    expect run_plan(highline, rows, "--flow 1000000")
+      == refused("the move at 2027-06-14 02:30 would take the headgate's flow above 1000000 L/s")
+  })
+}
