@@ -669,3 +669,53 @@ test "a refused plan has no warnings" with scenarios {
       == refused("the move at 2027-06-14 02:30 would take the headgate's flow above 1000000 L/s")
   })
 }
+
+// There are few of each, so that orders often tie, both in when they're wanted and when they move.
+type Hundreds = Int where -2 <= it <= 2
+type EveningHour = Int where 16 <= it <= 21
+data DrawnOrder { is_far: Bool, hundreds: Hundreds, hour: EveningHour }
+
+fn DrawnOrder.turnout(self) -> Str {
+  if @is_far { "Far" } else { "Near" }
+}
+
+fn DrawnOrder.wanted(self) -> Text { "2027-06-14 {@hour}:00" }
+
+// Finds the order's move in the plan's second table. Later times sort later as text.
+fn DrawnOrder.move_in(self, plan: Str) -> Text {
+  for line in plan.lines() {
+    [name, change, _, day, clock, move_day, move_clock, _, _] = line.words().list() else continue
+    if name == @turnout() and change.to_int() == @hundreds * 100 and "{day} {clock}" == @wanted() {
+      return "{move_day} {move_clock}"
+    }
+  }
+
+  panic("every rise and cut is in the plan")
+}
+
+test "a plan warns of just the cuts that its own table shows to be overtaken" (
+  drawn: List<DrawnOrder>,
+  has_shift: Bool,
+) with scenarios {
+  slow_pools = "turnout,length_m,storage_m2,routing\nNear,900,1800,1\nFar,900,1800,1\n"
+  ordered = drawn.first_items(12)
+  rows = ordered.map(order => "{order.turnout()},{order.hundreds * 100},{order.wanted()}\n")
+  options = "--flow 5000 --every 30{if has_shift { " --shift 06:00-17:00" } else { "" }}"
+  with_tool(() => {
+    result = run_plan(slow_pools, orders_header + rows.join(""), options)
+    var expected = ""
+    for above, cut in ordered {
+      if cut.hundreds >= 0 { continue }
+      is_overtaken = ordered.any(rise => {
+        rise.hundreds > 0
+          and rise.turnout() == cut.turnout()
+          and rise.hour >= cut.hour
+          and rise.move_in(result.stdout) <= cut.move_in(result.stdout)
+      })
+
+      if is_overtaken { expected.add(warning(above + 2)) }
+    }
+
+    expect result.exit_code == 0 and result.stderr == expected
+  })
+}
