@@ -25,6 +25,8 @@
 13. No move is ever outside the shift.
 14. An order whose move was already within the shift keeps it.
 15. Every line after the header that isn't empty is one pool or one order, or the file is refused.
+16. A plan warns of every overtaken cut, and of no other. A cut is overtaken if a rise at the same
+    turnout is wanted at or after it, and moves at or before it. A refused plan has no warnings.
 
 ## Other rules that a user would notice
 - The flow before a change plays no part in its lags, and turnouts take none of the table's change.
@@ -51,5 +53,7 @@
 - Only the moves have to be within the shift, and not the arrivals. `--hours` limits an order's lag,
   and not how far the shift moves it.
 - A move may be in the past, and a move or an arrival may fall outside 2000 to 2099.
+- A rise of any size can overtake a cut, even one that's smaller than the cut.
+- The warnings are written before the tables, so a plan whose output is cut short still has them.
 - A refused plan names one mistake: the first bad row or name, or else the first order in the file
   whose lag is beyond `--hours`, or else the first move whose flow is out of range.

@@ -123,6 +123,27 @@ from 03:15 to 18:00 the day before: from 06:00, it would come two and a half hou
 
 Both tables show the moves as they'll be made, and the flow's limits apply to those.
 
+### A cut that's overtaken
+A rise is moved well ahead of when it's wanted, and a cut less so. Their moves can therefore change
+places, and a short break in a farmer's water becomes double water. With a shift, so can a whole
+night's break.
+
+    $ printf '%s\n' turnout,change_ls,wanted 'Tail End,-200,2027-06-14 08:00' \
+        'Tail End,200,2027-06-14 10:00' | tmp/canal-lag plan samples/highline.csv - --flow 200
+    canal-lag: warning: the cut on line 2 is overtaken by a rise at the same turnout
+    move                change     flow
+    2027-06-14 02:30  +200 L/s  400 L/s
+    2027-06-14 03:30  -200 L/s  200 L/s
+
+    turnout     change            wanted              move              arrives
+    Tail End  -200 L/s  2027-06-14 08:00  2027-06-14 03:30  2027-06-14 08:01:06
+    Tail End  +200 L/s  2027-06-14 10:00  2027-06-14 02:30  2027-06-14 09:58:07
+
+A cut is overtaken if a rise at the same turnout is wanted at or after it, and moves at or before it,
+going by the moves as they'll be made. Each such cut gets one warning on standard error, in the
+file's order. The moves and both tables stay as they are, and the exit code is still 0. A refused
+plan has no warnings.
+
 ## The model
 A change crosses a pool in length / wave speed, to the nearest second. Each second, the pool then
 stores its inflow less its outflow. The outflow is routing / storage times the water stored, to the

@@ -8,6 +8,7 @@ import ./headgate
 import ./lag_table
 import ./layout
 import ./orders
+import ./overtaking
 import ./plan_layout
 import ./pools { Flow, FlowChange, Threshold, Watch, WaveSpeed }
 import ./pools { max_flow, max_hours, steps_per_hour }
@@ -150,8 +151,20 @@ fn print_plan(canal_file: Path?, orders_file: Path?, options: PlanOptions) -> u8
   }
 
   moves = headgate.moves(deliveries, options.flow) catch e { return report(1, "{e}") }
+
+  // The warnings come first, since a reader that stops early, as `head` does, ends the program.
+  warn_of_cuts(overtaking.overtaken_cuts(deliveries))
   text = plan_layout.render(moves, deliveries)
   print(add => add(text))
+}
+
+fn warn_of_cuts(lines: [Int]) {
+  if lines.is_empty() { return }
+  warnings = lines.map(line => {
+    "canal-lag: warning: the cut on line {line} is overtaken by a rise at the same turnout"
+  })
+
+  io.print_error(warnings.join("\n"))
 }
 
 fn print_timings(options: BenchOptions) -> u8 {
