@@ -127,6 +127,19 @@ fn print_plan(canal_file: Path?, orders_file: Path?, options: PlanOptions) -> u8
     every move in moves { schedule.is_in_shift(move.at, options.shift) }
   }
 
+  // A plan is only laid out once its overtaken cuts have been warned of, and a refused one has
+  // none.
+  claim before overtaking.overtaken_cuts(deliveries) {
+    last schedule.build returned built and deliveries == built and headgate.moves returned _
+  }
+
+  claim before warn_of_cuts(lines) {
+    last overtaking.overtaken_cuts returned cuts and lines == cuts
+  }
+
+  claim before plan_layout.render(_, _) { warn_of_cuts called }
+  claim warn_of_cuts.calls.size <= 1
+
   if times_given("--shift") > 1 {
     return cli.report(cli.invalid("canal-lag plan", "--shift can only be given once"))
   }
