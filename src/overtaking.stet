@@ -41,7 +41,7 @@ fn earliest_rises(deliveries: [Delivery]) -> List<Time?> {
 
   var earliest = List<Time?>.filled(deliveries.size, none)
   for at, delivery in reverse deliveries {
-    invariant earliest.size == deliveries.size
+    // The entries are filled in from the end, each from the one after it.
     invariant every i in 0..at { earliest[i] is none }
     invariant every i in at..deliveries.size { is_earliest_rise(earliest[i], i, deliveries) }
 
