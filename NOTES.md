@@ -1,11 +1,7 @@
 # Notes
 
 ## Open questions about the spec
-- **May `--shift` make a rise late or a cut early, if that's the nearer time?** The ticket moves an
-  order "as near as it can", and takes the earlier in a tie, but it doesn't lift rule 10. So the
-  rule is kept: a rise only ever moves earlier, and a cut later. With 06:00-18:00, a rise that would
-  move at 05:45 moves at 18:00 the day before, and not at 06:00. A cut that would move at 18:15, or
-  at midnight, waits until 06:00. The cost is up to a day of water that nobody ordered.
+None.
 
 ## Rules that must always hold
 1. The fast stepper's table is the reference stepper's, entry for entry.
@@ -19,7 +15,7 @@
 9. No pool in my file is left out of the canal without a word.
 10. In a plan, a rise is never late and a cut is never early, by the table's own lags with either
     stepper, and no allowed move would come closer. An allowed move is at a multiple of `--every`,
-    and within the shift.
+    and within the shift. So a shift never makes a rise late or a cut early, even if that's nearer.
 11. Every order in my file is in the plan exactly once, or the plan is refused.
 12. The headgate's flow is always `--flow` plus all the orders moved so far, and is never negative.
 13. No move is ever outside the shift.
@@ -39,6 +35,7 @@
 - An orders file that's empty or has only empty lines is refused, with or without a byte-order mark.
 - In both files, a header that lacks any columns is refused with their names and its own line,
   whether or not rows follow.
+- Only LF or CR LF ends a line. A CR on its own is refused, unless it's inside a quoted cell.
 - An empty line is skipped. A line of only spaces or commas is refused, since it may be a lost row.
 - A number with more decimal places than its limit allows is refused, and not rounded.
 - Every pool adds at least a second, however small it is.

@@ -46,6 +46,10 @@ note, since two ditto marks would look just the same and hide the rows between t
 In a cell, a point is always a decimal point, and zeros at the end never count. So `1.000` is one,
 `900.000` is a whole number, and `1.500` isn't.
 
+A file that's cut short or has lost its line breaks is read as it stands. So a last cell of `150`
+that's cut to `15` is taken as 15, and orders that have run into the header's line may pass for a day
+with none.
+
 ## Planning the headgate's moves
     $ tmp/canal-lag plan samples/highline.csv samples/orders.csv --flow 2000
     move                change      flow
@@ -159,6 +163,10 @@ be, against the same model with no rounding:
 | 11 L/s | 10 L/s | 8% early | 3% early |
 | 100 L/s | 1 L/s | 3% early | 20% early |
 
+On a long canal, that costs a plan hours. For the last turnout of 300 pools, at the default options,
+a plan shows +20 L/s and -10 L/s on time. With no rounding, +20 L/s comes 7 hours late, and -10 L/s
+nearly 9 hours early.
+
 The model is linear, so a cut has the same lags as a rise. It hasn't been compared with a real canal,
 and [NOTES.md](NOTES.md) has the rest of its rules.
 
@@ -246,6 +254,8 @@ Proved of every plan, for all orders and options within the limits:
 - Once the orders have been read, a plan is refused for just two reasons. One is a lag beyond
   `--hours`, and the refusal has that order's line. The other is a flow out of range, and the
   refusal has the first time at which it would be.
+- The cuts that are warned of are just the overtaken ones, by the plan's own moves, each once and in
+  the order of their lines. A refused plan warns of none.
 - The plan is worked out with the flow, share, interval, shift, wave speed, hours and stepper that
   were asked for.
 
@@ -258,12 +268,14 @@ Only tested:
   after the header that isn't empty is one pool or one order, or else the file is refused.
 - That no good order is refused as it's read, and that an empty orders file is.
 - Reading and writing dates, times and shifts, and laying out a plan's two tables.
-- Reading the options, the messages and the exit codes.
+- Reading the options, which includes refusing a second `--shift`.
+- The wording and writing of the messages and warnings, and the exit codes.
 - Making a name safe to print, padding it, and writing the lines out.
 - The bench.
 - Speed. test/batch_speed.sh fails unless a change in a batch is 20 times as quick as one alone, or
   8 times with AVX2. It only times the vector code that the machine runs, and is skipped if that has
-  neither. test/bench.sh checks that the fast stepper is 10 times as quick as the reference.
+  neither. test/bench.sh checks that the fast stepper is 10 times as quick as the reference, and
+  test/warnings.sh that 400,000 orders at one turnout are planned within 30 seconds.
 
 Checked at run time:
 - That the count of the table's cells doesn't overflow. No memory could hold such a table.
