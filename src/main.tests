@@ -719,3 +719,114 @@ test "a plan warns of just the cuts that its own table shows to be overtaken" (
     expect result.exit_code == 0 and result.stderr == expected
   })
 }
+
+test "a table may have cuts, a name twice, and changes that are still on their way" with scenarios {
+  options = "--from -120 --to 250 --by 70 --threshold 25 --wave-speed 1.25 --hours 4"
+  stdout = """
+    turnout       -120 L/s   -50 L/s  +20 L/s   +90 L/s  +160 L/s  +230 L/s
+    Mill Lateral   0:36:34   0:45:28     none   0:38:22   0:35:20   0:34:16
+    Orchard        1:32:49   1:51:48     none   1:37:09   1:29:27   1:26:12
+    Sand Hollow    3:12:33   3:44:16     none   3:20:10   3:06:26   3:00:12
+    Orchard       >4:00:00  >4:00:00     none  >4:00:00  >4:00:00   3:55:37
+    Tail End      >4:00:00  >4:00:00     none  >4:00:00  >4:00:00  >4:00:00
+
+    """
+  with_tool(() => {
+    write_file("canal.csv", highline.replace("Baker Ditch", "Orchard"))
+    expect run_command("table canal.csv {options}") == CommandResult { stdout }
+  })
+}
+
+const wide_table: [u8] = embed "expected/wide_table.txt"
+
+test "a table may have more columns than a batch has lanes" with scenarios {
+  with_tool(() => {
+    write_file("canal.csv", highline)
+    expect run_command("table canal.csv --from 1000 --to 4250 --by 50 --hours 4")
+      == CommandResult { stdout: wide_table.utf8_lossy() }
+  })
+}
+
+test "prints the table for a sheet with every oddity that's allowed" with scenarios {
+  input = "\u{feff}note,routing, storage_m2 ,note,turnout,length_m\r\n"
+    + "\"lined, 6\"\" pipe\",12.000,1e+04,,\"Mill, east\" ,\t2400.000\r\n"
+    + "\r\n"
+    + ",9.5,5000.00,x,\u{a0},900\r\n"
+    + "1.000,1.00E-01,60,,7.000,15\r\n"
+  stdout = """
+    turnout     +100 L/s  +200 L/s  +300 L/s
+    Mill, east   0:28:04   0:27:21   0:27:07
+    7.000        0:48:24   0:45:26   0:44:08
+
+    """
+  with_tool(() => {
+    expect run_command("table - --to 300 --hours 2 --stepper reference", input: input)
+      == CommandResult { stdout }
+  })
+}
+
+test "a pool that drains too fast is blamed on its own line, whatever its zeros" with scenarios {
+  rows = "Ash,899,2,2\n\nBirch,899.000,2.000,2.001\n"
+  with_tool(() => {
+    write_file("canal.csv", "turnout,length_m,storage_m2,routing\n{rows}")
+    expect run_command("table canal.csv")
+      == refused("routing: must be at most storage_m2, or the pool drains within a step, on line 4")
+  })
+}
+
+test "warns of a cut that's wanted with a rise, and not of another turnout's" with scenarios {
+  rows = """
+    turnout,change_ls,wanted
+    Birch,40,2027-06-14 09:00
+    Ash,-40,2027-06-14 09:00
+    Birch,-30,2027-06-14 09:00
+    Ash,25,2027-06-14 11:00
+
+    """
+  stdout = """
+    move               change    flow
+    2027-06-14 08:00  +40 L/s  80 L/s
+    2027-06-14 09:00  -70 L/s  10 L/s
+    2027-06-14 10:00  +25 L/s  35 L/s
+
+    turnout   change            wanted              move              arrives
+    Ash      -40 L/s  2027-06-14 09:00  2027-06-14 09:00  2027-06-14 09:15:00
+    Ash      +25 L/s  2027-06-14 11:00  2027-06-14 10:00  2027-06-14 10:15:00
+    Birch    +40 L/s  2027-06-14 09:00  2027-06-14 08:00  2027-06-14 08:30:00
+    Birch    -30 L/s  2027-06-14 09:00  2027-06-14 09:00  2027-06-14 09:30:00
+
+    """
+  options = "--flow 9 --every 1 --wave-speed 1 --flow 40 --every 60"
+  with_tool(() => {
+    expect run_plan(quick_pools, rows, options) == CommandResult { stdout, stderr: warning(4) }
+  })
+}
+
+test "a header between empty lines is a day with no orders" with scenarios {
+  with_tool(() => {
+    write_file("canal.csv", quick_pools)
+    expect run_command("plan canal.csv - --flow 0", input: "\nwanted,note,change_ls,turnout\n\n")
+      == CommandResult { stdout: "move  change  flow\n\nturnout  change  wanted  move  arrives\n" }
+  })
+}
+
+test "a wrong name is blamed before an earlier order's lag or flow" with scenarios {
+  rows = """
+    turnout,change_ls,wanted
+    Mill Lateral,-50,2027-06-14 06:00
+    Tail End,200,2027-06-15 08:00
+    orchard,0,2027-06-14 09:00
+
+    """
+  with_tool(() => {
+    expect run_plan(highline, rows, "--flow 0 --hours 2")
+      == refused("in the orders, turnout: no turnout of the canal has this name, on line 4")
+  })
+}
+
+test "two files can't both be standard input, even if it holds a good canal" with scenarios {
+  with_tool(() => {
+    both = run_command("plan - - --flow 0", input: quick_pools)
+    expect both.exit_code == 2 and both.stdout == "" and both.stderr.contains("can't both be -")
+  })
+}

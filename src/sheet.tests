@@ -151,3 +151,10 @@ test "a whole number may have an exponent" {
   column = each(Column.length_m, Column.storage_m2, Column.change_ls)
   expect read_with(column, each("1e+03", "1.000e+03")) == read_with(column, "1000")
 }
+
+test "a heading that only a form feed or a CR sets apart from a column's own is a repeat" {
+  file = each(File.all)
+  twin = each("\u{c}turnout", "\"turnout\r\"")
+  expect file.reading("{file.header},{twin}\n{file.good_row},Birch")
+    == :refused("two columns have the same name, on line 1")
+}
