@@ -1,7 +1,7 @@
 // Reads a canal from CSV, which has a row for each pool, from the headgate down.
 import csv
 import ./pools { Length, Pool, Routing, Storage, WaveSpeed }
-import ./sheet
+import ./sheet { Mistake }
 
 pub type Canal { pub readonly chain: List<Pool>, pub readonly turnouts: List<Turnout> }
   claim every turnout in @turnouts { turnout.pool < @chain.size }
@@ -18,16 +18,10 @@ data Row { turnout: Text?, length: Length, storage: Storage, routing: Routing }
 
 Row is csv.Csv { length as "length_m", storage as "storage_m2" }
 
-pub type Problem = drains_too_fast(line: Int) | no_turnouts
+pub data NoTurnouts {}
 
-Problem is Shown {
-  fn text(self) -> LogLine {
-    match self {
-      :drains_too_fast(line) =>
-        "routing: must be at most storage_m2, or the pool drains within a step, on line {line}"
-      :no_turnouts => "no pool has a turnout"
-    }
-  }
+NoTurnouts is Shown {
+  fn text(self) -> LogLine { "no pool has a turnout" }
 }
 
 pub fn Canal.new() -> Canal { Canal { chain: [], turnouts: [] } }
@@ -63,12 +57,15 @@ pub fn parse(text: Str, speed: WaveSpeed) -> Canal {
   for line in text.lines() {
     if not sheet.add_line<Row>(edit reader, line) { continue }
     row = read_row(reader)
-    pool = Pool.of(row.length, row.storage, row.routing, speed)
-      else fail Problem.drains_too_fast(reader.line)
+    pool = Pool.of(row.length, row.storage, row.routing, speed) else fail Mistake {
+      line: reader.line,
+      problem: "routing: must be at most storage_m2, or the pool drains within a step",
+    }
+
     canal.add_pool(pool, row.turnout)
   }
 
-  if canal.turnouts.is_empty() { fail Problem.no_turnouts }
+  if canal.turnouts.is_empty() { fail NoTurnouts {} }
   canal
 }
 

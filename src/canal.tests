@@ -109,9 +109,9 @@ test "a note may have commas, numbers and doubled quotes" {
 
 test "no cell may run over several lines, even in the header" {
   note = each("1998\n2004\n2011", "Ann, Bo, Cy,\nDi, or Ed", "\r\n")
-  expect parse("{with_notes}A,3,4,1,\"{note}\"", 1.5) fails sheet.OpenQuote { line: 2 }
-  expect parse("{header}\n\"{note}\",3,4,1", 1.5) fails sheet.OpenQuote { line: 3 }
-  expect parse("\"{note}\",{header}x,A,3,4,1", 1.5) fails sheet.OpenQuote { line: 1 }
+  expect refusal("{with_notes}A,3,4,1,\"{note}\"") == sheet.open_quote(2)
+  expect refusal("{header}\n\"{note}\",3,4,1") == sheet.open_quote(3)
+  expect refusal("\"{note}\",{header}x,A,3,4,1") == sheet.open_quote(1)
 }
 
 test "other columns are ignored, even if they have the same name" {

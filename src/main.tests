@@ -1,5 +1,6 @@
 // These tests run the real main on a simulated machine.
 import server/scenarios { CommandResult, run_command, start_command, write_file }
+import ./sheet { open_quote }
 
 // At 1.5 m/s these pools take 10 s and 3 s to cross. They're the two that reference.tests works by
 // hand.
@@ -483,10 +484,6 @@ test "a wrong shift exits with 2, and is named, even if there are no orders" wit
       }
     }
   })
-}
-
-fn open_quote(line: Int) -> Text {
-  "a quote isn't closed, on line {line} (a cell can't run over several lines)"
 }
 
 test "ditto marks don't lose an order, though the row above it is a comma short" with scenarios {

@@ -3,7 +3,7 @@ import csv
 import ./calendar { Wanted }
 import ./canal { Canal, Turnout }
 import ./pools { FlowChange }
-import ./sheet
+import ./sheet { Mistake }
 
 // The line is its row's, in the file.
 pub data Order { line: Int, turnout: Turnout, change: FlowChange, wanted: Wanted }
@@ -11,19 +11,6 @@ pub data Order { line: Int, turnout: Turnout, change: FlowChange, wanted: Wanted
 data Row { turnout: Text?, change: FlowChange, wanted: Text }
 
 Row is csv.Csv { change as "change_ls" }
-
-table Mistake  | message: LogLine {
-  blank_name   | "turnout: can't be blank"
-  unknown_name | "turnout: no turnout of the canal has this name"
-  shared_name  | "turnout: several turnouts of the canal have this name"
-  bad_time     | "wanted: must be YYYY-MM-DD HH:MM, in 2000 to 2099"
-}
-
-pub data Problem { mistake: Mistake, line: Int }
-
-Problem is Shown {
-  fn text(self) -> LogLine { "{@mistake.message}, on line {@line}" }
-}
 
 // An export that failed may leave an empty file, which mustn't pass for a day with no orders.
 pub data EmptyFile {}
@@ -72,9 +59,12 @@ fn read_row(reader: csv.LineReader) -> Row {
 }
 
 fn order_of(row: Row, line: Int, by_name: TurnoutsByName) -> Order {
-  name = row.turnout else fail Problem { mistake: :blank_name, line }
-  named = by_name.get(name) else fail Problem { mistake: :unknown_name, line }
-  [turnout] = named else fail Problem { mistake: :shared_name, line }
-  wanted = calendar.parse(row.wanted) else fail Problem { mistake: :bad_time, line }
+  name = row.turnout else fail Mistake { line, problem: "turnout: can't be blank" }
+  named = by_name.get(name)
+    else fail Mistake { line, problem: "turnout: no turnout of the canal has this name" }
+  [turnout] = named
+    else fail Mistake { line, problem: "turnout: several turnouts of the canal have this name" }
+  wanted = calendar.parse(row.wanted)
+    else fail Mistake { line, problem: "wanted: must be YYYY-MM-DD HH:MM, in 2000 to 2099" }
   Order { line, turnout, change: row.change, wanted }
 }

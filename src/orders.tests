@@ -123,6 +123,6 @@ test "a note may have commas, numbers and doubled quotes" {
 
 test "no cell may run over several lines, even in a header with no rows" {
   note = each("gates 3, 4, and 5,\ncall first", "Ash\n5\n{noon}")
-  expect read_orders("{with_notes}Ash,5,{noon},\"{note}\"") fails sheet.OpenQuote { line: 2 }
-  expect read_orders("\u{feff}\n\"{note}\",{header}") fails sheet.OpenQuote { line: 2 }
+  expect refusal("{with_notes}Ash,5,{noon},\"{note}\"") == sheet.open_quote(2)
+  expect refusal("\u{feff}\n\"{note}\",{header}") == sheet.open_quote(2)
 }

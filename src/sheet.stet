@@ -15,22 +15,12 @@ const cell_format = csv.RecordOptions { trim_cells: true }
 // What decoding trims from a heading or a cell.
 const padding = ascii_set(" \t")
 
-// Two stray quotes, such as ditto marks, would make one cell of all the rows between them, and
-// nobody could tell that from a long note. So a row is one line, and so is the header.
-pub data OpenQuote { line: Int }
+// What's wrong with one line of a file. It's worded as the csv library's own failures are.
+pub data Mistake { line: Int, problem: Text, hint: Text? = none }
 
-OpenQuote is Shown {
-  fn text(self) -> LogLine {
-    "a quote isn't closed, on line {@line} (a cell can't run over several lines)"
-  }
-}
-
-pub data MissingColumns { names: List<Text>, line: Int }
-
-MissingColumns is Shown {
+Mistake is Shown {
   fn text(self) -> Text {
-    columns = if @names.size == 1 { "column" } else { "columns" }
-    "the header lacks the {columns} {@names.join(", ")}, on line {@line}"
+    "{@problem}, on line {@line}{if @hint is some(hint) { " ({hint})" } else { "" }}"
   }
 }
 
@@ -42,7 +32,16 @@ pub fn add_line<Row: csv.Csv>(edit lines: csv.LineReader, line: Str) -> Bool {
   match lines.add_line(line) {
     :row => true
     :need_input => {
-      if lines.is_mid_row() { fail OpenQuote { line: lines.line } }
+      // Two stray quotes, such as ditto marks, would make one cell of all the rows between them,
+      // and nobody could tell that from a long note. So a row is one line, and so is the header.
+      if lines.is_mid_row() {
+        fail Mistake {
+          line: lines.line,
+          problem: "a quote isn't closed",
+          hint: "a cell can't run over several lines",
+        }
+      }
+
       if not had_header and not lines.names.is_empty() {
         check_header<Row>(lines.names, lines.line)
       }
@@ -90,7 +89,11 @@ pub fn name_in(cell: Text?) -> Text? {
 fn check_header<Row: csv.Csv>(headings: [Text], line: Int) {
   names = csv.column_names<Row>()
   missing = names.filter(name => not headings.any(heading => heading.trim_chars(padding) == name))
-  if not missing.is_empty() { fail MissingColumns { names: missing, line } }
+  if not missing.is_empty() {
+    columns = if missing.size == 1 { "column" } else { "columns" }
+    fail Mistake { line, problem: "the header lacks the {columns} {missing.join(", ")}" }
+  }
+
   for name in names {
     if headings.count(heading => heading.trim() == name) > 1 {
       fail csv_error(:duplicate_column, line)

@@ -24,6 +24,10 @@ fn File.reading(self, text: Str) -> Reading {
   @read(text) catch e { :refused("{e}") }
 }
 
+pub fn open_quote(line: Int) -> Text {
+  "a quote isn't closed, on line {line} (a cell can't run over several lines)"
+}
+
 // What follows a row's own cells, where the header has two more columns.
 table Notes    | text: Str {
   plain        | ",Smith,"
