@@ -60,8 +60,7 @@ test "an option outside its limits exits with 2, and is named" with scenarios {
       "--wave-speed 0.09", "--wave-speed 20.01", "--hours 0", "--hours 8761",
     ] {
       result = run_command("table canal.csv {option}")
-      expect result.exit_code == 2 and result.stdout == ""
-      expect result.stderr.contains(option.cut(' ').0)
+      expect_usage_error(result, mentioning: option.cut(' ').0)
     }
   })
 }
@@ -93,6 +92,12 @@ fn run_plan(canal_text: Str, orders_text: Str, options: Str) -> CommandResult {
   write_file("canal.csv", canal_text)
   write_file("orders.csv", orders_text)
   run_command("plan canal.csv orders.csv {options}")
+}
+
+// The command line was wrong, so it exits with 2, prints nothing and says what's at fault.
+fn expect_usage_error(result: CommandResult, mentioning: Str) {
+  expect result.exit_code == 2 and result.stdout == ""
+  expect result.stderr.contains(mentioning)
 }
 
 fn refused(message: Str) -> CommandResult {
@@ -285,8 +290,7 @@ test "a plan's option outside its limits exits with 2, and is named" with scenar
     ] {
       flow = if option.starts_with("--flow") { "" } else { "--flow 500 " }
       result = run_plan(quick_pools, "{orders_header}Ash,50,2027-06-14 09:00\n", "{flow}{option}")
-      expect result.exit_code == 2 and result.stdout == ""
-      expect result.stderr.contains(option.cut(' ').0)
+      expect_usage_error(result, mentioning: option.cut(' ').0)
     }
   })
 }
@@ -294,9 +298,9 @@ test "a plan's option outside its limits exits with 2, and is named" with scenar
 test "a plan needs the flow, and only one file from standard input" with scenarios {
   with_tool(() => {
     no_flow = run_command("plan canal.csv -", input: orders_header)
-    expect no_flow.exit_code == 2 and no_flow.stdout == "" and no_flow.stderr.contains("--flow")
+    expect_usage_error(no_flow, mentioning: "--flow")
     both = run_command("plan - - --flow 0", input: two_pools)
-    expect both.exit_code == 2 and both.stdout == "" and both.stderr.contains("can't both be -")
+    expect_usage_error(both, mentioning: "can't both be -")
   })
 }
 
@@ -480,7 +484,7 @@ test "a wrong shift exits with 2, and is named, even if there are no orders" wit
         "--shift",
       ] {
         result = run_plan(quick_pools, "{orders_header}{rows}", "--flow 500 {option}")
-        expect result.exit_code == 2 and result.stdout == "" and result.stderr.contains("--shift")
+        expect_usage_error(result, mentioning: "--shift")
       }
     }
   })
@@ -565,7 +569,7 @@ test "a second shift exits with 2, and is named" with scenarios {
   rows = "{orders_header}Orchard,150,2027-06-14 12:00\n"
   with_tool(() => {
     result = run_plan(highline, rows, "--flow 150 --shift 06:00-10:00 --shift 14:00-18:00")
-    expect result.exit_code == 2 and result.stdout == "" and result.stderr.contains("--shift")
+    expect_usage_error(result, mentioning: "--shift")
   })
 }
 
@@ -576,14 +580,8 @@ test "no shift is ever dropped, however two are written, even if they're equal" 
       expect run_plan(quick_pools, orders_header, "{first} --flow 0").exit_code == 0
       for second in forms[..] + ["--shift 07:01-07:01", "--shift 14:00-18:00 --shift 20:00-22:00"] {
         result = run_plan(quick_pools, orders_header, "{first} --flow 0 {second}")
-        expect result.exit_code == 2 and result.stdout == ""
-        expect result.stderr.contains(
-          if second.contains("07:01") {
-            "--shift holds no"
-          } else {
-            "--shift can only be given once"
-          }
-        )
+        reason = if second.contains("07:01") { "holds no" } else { "can only be given once" }
+        expect_usage_error(result, mentioning: "--shift {reason}")
       }
     }
   })
@@ -824,6 +822,6 @@ test "a wrong name is blamed before an earlier order's lag or flow" with scenari
 test "two files can't both be standard input, even if it holds a good canal" with scenarios {
   with_tool(() => {
     both = run_command("plan - - --flow 0", input: quick_pools)
-    expect both.exit_code == 2 and both.stdout == "" and both.stderr.contains("can't both be -")
+    expect_usage_error(both, mentioning: "can't both be -")
   })
 }
