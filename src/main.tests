@@ -4,76 +4,13 @@ import ./sheet { open_quote }
 
 // At 1.5 m/s these pools take 10 s and 3 s to cross. They're the two that reference.tests works by
 // hand.
-const two_pools = "turnout,length_m,storage_m2,routing\nUpper,15,4,1\nLower,5,1,1\n"
+pub const two_pools = "turnout,length_m,storage_m2,routing\nUpper,15,4,1\nLower,5,1,1\n"
 
-fn with_tool(scene: fn()) {
-  scenarios.run(main, autostart: false, files: [("canal.csv", two_pools)], scene)
-}
+// At 1 m/s, each of these pools passes the whole of a change on in 15 minutes.
+pub const quick_pools = "turnout,length_m,storage_m2,routing\nAsh,899,1,1\nBirch,899,1,1\n"
 
-test "prints the table for a file, or for standard input" with scenarios {
-  options = "--from -8 --to 9 --by 4 --threshold 6 --hours 1"
-  stdout = """
-    turnout   -8 L/s  -4 L/s  0 L/s  +4 L/s   +8 L/s
-    Upper    0:00:15    none   none    none  0:00:15
-    Lower    0:00:19    none   none    none  0:00:19
-
-    """
-  with_tool(() => {
-    expect run_command("table canal.csv {options}") == CommandResult { stdout }
-    expect run_command("table canal.csv {options} --stepper reference") == CommandResult { stdout }
-    expect run_command("table - {options}", input: two_pools) == CommandResult { stdout }
-  })
-}
-
-test "the wave speed sets the travel time, and the hours set the horizon" with scenarios {
-  input = "turnout,length_m,storage_m2,routing\nNear,1799,1,1\nFar,1,1,1\n"
-  with_tool(() => {
-    expect run_command("table - --to 100 --wave-speed 0.5 --hours 1", input: input).stdout
-      == "turnout  +100 L/s\nNear      0:59:59\nFar      >1:00:00\n"
-  })
-}
-
-test "a mistake in the canal exits with 1" with scenarios {
-  with_tool(() => {
-    expect run_command("table -", input: "{two_pools}Tail,0,1,1\n") == CommandResult {
-      exit_code: 1,
-      stderr: "canal-lag: length_m: must be 1 to 1000000, on line 4\n",
-    }
-
-    write_file("latin1.csv", [u8(0xf1)])
-    expect run_command("table latin1.csv")
-      == CommandResult { exit_code: 1, stderr: "canal-lag: the canal's file isn't UTF-8\n" }
-  })
-}
-
-test "a file that can't be read exits with 2" with scenarios {
-  with_tool(() => {
-    expect run_command("table x")
-      == CommandResult { exit_code: 2, stderr: "canal-lag: \"x\": no such file or folder\n" }
-  })
-}
-
-test "an option outside its limits exits with 2, and is named" with scenarios {
-  with_tool(() => {
-    for option in [
-      "--from 501", "--from -1000001", "--to 1000001", "--by 0", "--threshold 0",
-      "--wave-speed 0.09", "--wave-speed 20.01", "--hours 0", "--hours 8761",
-    ] {
-      result = run_command("table canal.csv {option}")
-      expect_usage_error(result, mentioning: option.cut(' ').0)
-    }
-  })
-}
-
-test "a reader that goes away ends the tool with 141" with scenarios {
-  with_tool(() => {
-    process = start_command("table canal.csv --hours 1")
-    process.close_output()
-    expect process.wait_for_exit(1m) == 141
-  })
-}
-
-const highline = """
+// This is samples/highline.csv.
+pub const highline = """
   turnout,length_m,storage_m2,routing
   Mill Lateral,2400,14400,12
   Orchard,3100,18600,11.5
@@ -84,24 +21,42 @@ const highline = """
 
   """
 
-// At 1 m/s, each of these pools passes the whole of a change on in 15 minutes.
-const quick_pools = "turnout,length_m,storage_m2,routing\nAsh,899,1,1\nBirch,899,1,1\n"
-const orders_header = "turnout,change_ls,wanted\n"
+pub const orders_header = "turnout,change_ls,wanted\n"
 
-fn run_plan(canal_text: Str, orders_text: Str, options: Str) -> CommandResult {
+pub fn with_tool(scene: fn()) {
+  scenarios.run(main, autostart: false, files: [("canal.csv", two_pools)], scene)
+}
+
+pub fn run_plan(canal_text: Str, orders_text: Str, options: Str) -> CommandResult {
   write_file("canal.csv", canal_text)
   write_file("orders.csv", orders_text)
   run_command("plan canal.csv orders.csv {options}")
 }
 
+// The result of a mistake in a file, or of a plan that can't be made.
+pub fn refused(message: Str) -> CommandResult {
+  CommandResult { exit_code: 1, stderr: "canal-lag: {message}\n" }
+}
+
 // The command line was wrong, so it exits with 2, prints nothing and says what's at fault.
-fn expect_usage_error(result: CommandResult, mentioning: Str) {
+pub fn expect_usage_error(result: CommandResult, mentioning: Str) {
   expect result.exit_code == 2 and result.stdout == ""
   expect result.stderr.contains(mentioning)
 }
 
-fn refused(message: Str) -> CommandResult {
-  CommandResult { exit_code: 1, stderr: "canal-lag: {message}\n" }
+test "a file that can't be read exits with 2" with scenarios {
+  with_tool(() => {
+    expect run_command("table x")
+      == CommandResult { exit_code: 2, stderr: "canal-lag: \"x\": no such file or folder\n" }
+  })
+}
+
+test "a reader that goes away ends the tool with 141" with scenarios {
+  with_tool(() => {
+    process = start_command("table canal.csv --hours 1")
+    process.close_output()
+    expect process.wait_for_exit(1m) == 141
+  })
 }
 
 test "plans the moves for a day's rises and cuts" with scenarios {
@@ -282,28 +237,6 @@ test "a plan's other failures are as for the table" with scenarios {
   })
 }
 
-test "a plan's option outside its limits exits with 2, and is named" with scenarios {
-  with_tool(() => {
-    for option in [
-      "--flow -1", "--flow 1000001", "--share 49", "--share 101", "--share 90.5", "--every 0",
-      "--every 7", "--every -15", "--every 2880", "--wave-speed 0.09", "--hours 8761",
-    ] {
-      flow = if option.starts_with("--flow") { "" } else { "--flow 500 " }
-      result = run_plan(quick_pools, "{orders_header}Ash,50,2027-06-14 09:00\n", "{flow}{option}")
-      expect_usage_error(result, mentioning: option.cut(' ').0)
-    }
-  })
-}
-
-test "a plan needs the flow, and only one file from standard input" with scenarios {
-  with_tool(() => {
-    no_flow = run_command("plan canal.csv -", input: orders_header)
-    expect_usage_error(no_flow, mentioning: "--flow")
-    both = run_command("plan - - --flow 0", input: two_pools)
-    expect_usage_error(both, mentioning: "can't both be -")
-  })
-}
-
 test "keeps the moves within a day shift" with scenarios {
   rows = """
     turnout,change_ls,wanted
@@ -471,25 +404,6 @@ test "a flow that only the shift takes out of range is refused, at the new time"
   })
 }
 
-test "a wrong shift exits with 2, and is named, even if there are no orders" with scenarios {
-  with_tool(() => {
-    for rows in ["Ash,50,2027-06-14 09:00\n", ""] {
-      for option in [
-        "--every 60 --shift 06:10-06:50",
-        "--shift 07:01-07:01",
-        "--shift 06:00-24:00",
-        "--shift 6:00-18:00",
-        "--shift 06:00",
-        "--shift=",
-        "--shift",
-      ] {
-        result = run_plan(quick_pools, "{orders_header}{rows}", "--flow 500 {option}")
-        expect_usage_error(result, mentioning: "--shift")
-      }
-    }
-  })
-}
-
 test "ditto marks don't lose an order, though the row above it is a comma short" with scenarios {
   rows = """
     turnout,change_ls,wanted,farm,note
@@ -562,45 +476,6 @@ test "plans from sheets that were exported to three places" with scenarios {
     """
   with_tool(() => {
     expect run_plan(canal_text, rows, "--flow 100") == CommandResult { stdout }
-  })
-}
-
-test "a second shift exits with 2, and is named" with scenarios {
-  rows = "{orders_header}Orchard,150,2027-06-14 12:00\n"
-  with_tool(() => {
-    result = run_plan(highline, rows, "--flow 150 --shift 06:00-10:00 --shift 14:00-18:00")
-    expect_usage_error(result, mentioning: "--shift")
-  })
-}
-
-test "no shift is ever dropped, however two are written, even if they're equal" with scenarios {
-  forms = ["--shift 06:00-10:00", "--shift=06:00-10:00", "--shift 00:00-23:59"]
-  with_tool(() => {
-    for first in forms {
-      expect run_plan(quick_pools, orders_header, "{first} --flow 0").exit_code == 0
-      for second in forms[..] + ["--shift 07:01-07:01", "--shift 14:00-18:00 --shift 20:00-22:00"] {
-        result = run_plan(quick_pools, orders_header, "{first} --flow 0 {second}")
-        reason = if second.contains("07:01") { "holds no" } else { "can only be given once" }
-        expect_usage_error(result, mentioning: "--shift {reason}")
-      }
-    }
-  })
-}
-
-test "any other option may be given twice, and the last one counts" with scenarios {
-  rows = "{orders_header}Ash,50,2027-06-14 09:00\n"
-  options = "--flow 5 --every 60 --shift 06:00-18:00"
-  with_tool(() => {
-    once = run_plan(quick_pools, rows, options)
-    expect once.exit_code == 0
-    expect run_plan(quick_pools, rows, "--flow 9 --every 1 {options}") == once
-  })
-}
-
-test "a file that's named --shift isn't a second shift" with scenarios {
-  with_tool(() => {
-    write_file("--shift", orders_header)
-    expect run_command("plan --flow 0 --shift 06:00-18:00 -- canal.csv --shift").exit_code == 0
   })
 }
 
@@ -715,33 +590,6 @@ test "a plan warns of just the cuts that its own table shows to be overtaken" (
   })
 }
 
-test "a table may have cuts, a name twice, and changes that are still on their way" with scenarios {
-  options = "--from -120 --to 250 --by 70 --threshold 25 --wave-speed 1.25 --hours 4"
-  stdout = """
-    turnout       -120 L/s   -50 L/s  +20 L/s   +90 L/s  +160 L/s  +230 L/s
-    Mill Lateral   0:36:34   0:45:28     none   0:38:22   0:35:20   0:34:16
-    Orchard        1:32:49   1:51:48     none   1:37:09   1:29:27   1:26:12
-    Sand Hollow    3:12:33   3:44:16     none   3:20:10   3:06:26   3:00:12
-    Orchard       >4:00:00  >4:00:00     none  >4:00:00  >4:00:00   3:55:37
-    Tail End      >4:00:00  >4:00:00     none  >4:00:00  >4:00:00  >4:00:00
-
-    """
-  with_tool(() => {
-    write_file("canal.csv", highline.replace("Baker Ditch", "Orchard"))
-    expect run_command("table canal.csv {options}") == CommandResult { stdout }
-  })
-}
-
-const wide_table: [u8] = embed "expected/wide_table.txt"
-
-test "a table may have more columns than a batch has lanes" with scenarios {
-  with_tool(() => {
-    write_file("canal.csv", highline)
-    expect run_command("table canal.csv --from 1000 --to 4250 --by 50 --hours 4")
-      == CommandResult { stdout: wide_table.utf8_lossy() }
-  })
-}
-
 test "prints the table for a sheet with every oddity that's allowed" with scenarios {
   input = "\u{feff}note,routing, storage_m2 ,note,turnout,length_m\r\n"
     + "\"lined, 6\"\" pipe\",12.000,1e+04,,\"Mill, east\" ,\t2400.000\r\n"
@@ -757,15 +605,6 @@ test "prints the table for a sheet with every oddity that's allowed" with scenar
   with_tool(() => {
     expect run_command("table - --to 300 --hours 2 --stepper reference", input: input)
       == CommandResult { stdout }
-  })
-}
-
-test "a pool that drains too fast is blamed on its own line, whatever its zeros" with scenarios {
-  rows = "Ash,899,2,2\n\nBirch,899.000,2.000,2.001\n"
-  with_tool(() => {
-    write_file("canal.csv", "turnout,length_m,storage_m2,routing\n{rows}")
-    expect run_command("table canal.csv")
-      == refused("routing: must be at most storage_m2, or the pool drains within a step, on line 4")
   })
 }
 
@@ -816,12 +655,5 @@ test "a wrong name is blamed before an earlier order's lag or flow" with scenari
   with_tool(() => {
     expect run_plan(highline, rows, "--flow 0 --hours 2")
       == refused("in the orders, turnout: no turnout of the canal has this name, on line 4")
-  })
-}
-
-test "two files can't both be standard input, even if it holds a good canal" with scenarios {
-  with_tool(() => {
-    both = run_command("plan - - --flow 0", input: quick_pools)
-    expect_usage_error(both, mentioning: "can't both be -")
   })
 }
