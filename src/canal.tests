@@ -62,58 +62,6 @@ test "a damaged file is refused, or has a pool for each of its turnouts" (positi
   expect canal.turnouts.all(turnout => turnout.pool < canal.chain.size)
 }
 
-test "two ditto marks don't hide the pool between them" {
-  text = """
-    turnout,length_m,storage_m2,routing,notes
-    Mill,2400,14400,12,lined
-    Orchard,3100,18600,11.5,"
-    ,900,5000,10,"
-    Sand Hollow,4200,21000,9,earth
-    """
-  expect refusal(text) == "a quote isn't closed, on line 3 (a cell can't run over several lines)"
-}
-
-// Turns each line's cells round, so that any column can come first or last.
-fn rotated(lines: [Text], places: Size) -> Text {
-  lines
-    .map(line => {
-      cells = line.split(',').list()
-      (cells[places..].map(cell => "{cell}") + cells[..places].map(cell => "{cell}")).join(",")
-    })
-    .join("\n")
-}
-
-test "wherever two stray quotes fall, the file is refused or keeps all of its pools" {
-  text = rotated(
-    ["turnout,length_m,storage_m2,routing,notes", "A,3,4,.5,", ",6, 9,1e-3,x", "B,9,2,1,y"],
-    each(0..5),
-  ).replace(",", each(",", " , "))
-  chain = parse(text, 1.5).chain
-  for close in 0..=text.size {
-    for open in 0..=close {
-      canal = parse("{text[..open]}\"{text[open..close]}\"{text[close..]}", 1.5) catch _ {
-        continue
-      }
-
-      expect canal.chain == chain
-    }
-  }
-}
-
-const with_notes = "turnout,length_m,storage_m2,routing,notes\n"
-
-test "a note may have commas, numbers and doubled quotes" {
-  note = each("lined 1998, 2004, 2011, 2019, 2026", `6"" pipe, ""new""`)
-  expect parse("{with_notes}A,3,4,1,\"{note}\"", 1.5) == parse("{header}A,3,4,1", 1.5)
-}
-
-test "no cell may run over several lines, even in the header" {
-  note = each("1998\n2004\n2011", "Ann, Bo, Cy,\nDi, or Ed", "\r\n")
-  expect refusal("{with_notes}A,3,4,1,\"{note}\"") == sheet.open_quote(2)
-  expect refusal("{header}\n\"{note}\",3,4,1") == sheet.open_quote(3)
-  expect refusal("\"{note}\",{header}x,A,3,4,1") == sheet.open_quote(1)
-}
-
 test "other columns are ignored, even if they have the same name" {
   expect parse(
     "turnout,notes,length_m,storage_m2,routing,{each("notes,", " , ")}\nA,x,3,4,1,y,z",
@@ -178,13 +126,6 @@ test "one of the canal's own columns can't be given twice" {
   name = each("turnout", "length_m", "storage_m2", "routing")
   expect refusal("turnout,length_m,storage_m2,routing,{each("", " ")}{name}\nA,3,4,1,2")
     == "two columns have the same name, on line 1"
-}
-
-test "a file that isn't CSV is refused, with the line" {
-  expect refusal("{header}A,1,1,1\n\"B,1,1,1\nC,1,1,1\n")
-    .starts_with("a quote isn't closed, on line 3")
-  expect refusal("{header}\"A\",1,1,1\n\n12\" pipe,1,1,1\n")
-    .starts_with("an unquoted cell contains a quote, on line 4")
 }
 
 test "spaces around a quoted cell don't count" {

@@ -1,6 +1,5 @@
 // These tests run the real main on a simulated machine.
 import server/scenarios { CommandResult, run_command, start_command, write_file }
-import ./sheet { open_quote }
 
 // At 1.5 m/s these pools take 10 s and 3 s to cross. They're the two that reference.tests works by
 // hand.
@@ -56,40 +55,6 @@ test "a reader that goes away ends the tool with 141" with scenarios {
     process = start_command("table canal.csv --hours 1")
     process.close_output()
     expect process.wait_for_exit(1m) == 141
-  })
-}
-
-test "ditto marks don't lose an order, though the row above it is a comma short" with scenarios {
-  rows = """
-    turnout,change_ls,wanted,farm,note
-    Orchard,150,2027-06-14 06:00,Smith,
-    Orchard,-150,2027-06-15 06:00,"
-    Tail End,200,2027-06-14 08:00,",call first
-
-    """
-  with_tool(() => {
-    expect run_plan(highline, rows, "--flow 1000") == refused("in the orders, {open_quote(3)}")
-  })
-}
-
-test "ditto marks don't lose a pool, though it has a mistake of its own" with scenarios {
-  input = """
-    turnout,length_m,storage_m2,routing,note
-    Mill Lateral,2400,14400,12,"lined, 6"" pipe"
-    Orchard,3100,18600,11.5,"
-    ,900 m,5000,10,"
-    Tail End,3600,12600,5,
-
-    """
-  with_tool(() => {
-    expect run_command("table - --to 100", input: input) == refused(open_quote(3))
-  })
-}
-
-test "even an honest note can't run over several lines" with scenarios {
-  rows = "turnout,change_ls,wanted,note\nAsh,50,2027-06-14 09:00,\"call\nfirst\"\n"
-  with_tool(() => {
-    expect run_plan(quick_pools, rows, "--flow 100") == refused("in the orders, {open_quote(2)}")
   })
 }
 

@@ -1,9 +1,9 @@
 import ./pools { Pool, one }
 
 const header = "turnout,change_ls,wanted\n"
-const noon = "2027-06-14 12:00"
+pub const noon = "2027-06-14 12:00"
 
-fn read_orders(text: Str) -> List<Order> {
+pub fn read_orders(text: Str) -> List<Order> {
   var canal = Canal.new()
   names: List<Text?> = ["Ash", none, "Twin", "Birch, east", "Twin"]
   for name in names {
@@ -76,8 +76,6 @@ test "a bad row is refused, with its line" {
     == "wanted: must be YYYY-MM-DD HH:MM, in 2000 to 2099, on line 3"
   expect refusal("{header}{each("Ash,5", " ")}")
     == "a row has a different number of cells than the header, on line 2"
-  expect refusal("{header}Ash,5,{noon}\n\"Ash,5,{noon}")
-    .starts_with("a quote isn't closed, on line 3")
   expect refusal("turnout,change_ls,wanted,wanted") == "two columns have the same name, on line 1"
 }
 
@@ -86,43 +84,4 @@ test "an order with no header above it isn't taken for the header" {
     == "the header lacks the columns turnout, change_ls, wanted, on line 2"
   expect refusal("\nturnout,change,wanted\n\n")
     == "the header lacks the column change_ls, on line 2"
-}
-
-test "two ditto marks don't hide the order between them, even if it has a mistake" {
-  hidden = each("Ash,7,{noon}", "Elm,7,{noon}", "Ash,,{noon}", "Ash,7,noon")
-  expect refusal("turnout,change_ls,wanted,notes\nAsh,5,{noon},\"\n{hidden},\"")
-    == "a quote isn't closed, on line 2 (a cell can't run over several lines)"
-}
-
-test "wherever two stray quotes fall, the file is refused or keeps all of its orders" {
-  rows: List<List<Text>> = [
-    ["turnout", "change_ls", "wanted", "notes"],
-    ["Ash", "+5", noon, "x"],
-    ["Ash", "-7", noon, ""],
-  ]
-  places = each(0..4)
-  text = rows[..each(2, 3)].map(row => (row[places..] + row[..places]).join(",")).join("\n")
-  orders = read_orders(text)
-  for close in 0..=text.size {
-    for open in 0..=close {
-      found = read_orders("{text[..open]}\"{text[open..close]}\"{text[close..]}") catch _ {
-        continue
-      }
-
-      expect found == orders
-    }
-  }
-}
-
-const with_notes = "turnout,change_ls,wanted,notes\n"
-
-test "a note may have commas, numbers and doubled quotes" {
-  note = each("Ash, 5, {noon}, again", `6"" pipe, ""new""`)
-  expect read_orders("{with_notes}Ash,5,{noon},\"{note}\"") == read_orders("{header}Ash,5,{noon}")
-}
-
-test "no cell may run over several lines, even in a header with no rows" {
-  note = each("gates 3, 4, and 5,\ncall first", "Ash\n5\n{noon}")
-  expect refusal("{with_notes}Ash,5,{noon},\"{note}\"") == sheet.open_quote(2)
-  expect refusal("\u{feff}\n\"{note}\",{header}") == sheet.open_quote(2)
 }

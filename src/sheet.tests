@@ -1,30 +1,38 @@
-// These rules hold for both files, so each test tries both.
-import ./canal
-import ./orders
+// Every test of how a CSV file is read belongs here, and should try both files. What a pool's or an
+// order's values may be is tested in canal.tests and orders.tests.
+import server/scenarios { run_command }
+import ./canal { Canal }
+import ./main { highline, quick_pools, refused, run_plan, with_tool }
+import ./orders { Order, noon, read_orders }
 
 table File    | header: Str                           | good_row: Str            | bad_row: Str {
   canal_file  | "turnout,length_m,storage_m2,routing" | "Ash,900,5000,10"        | ",900 m,5000,10"
   orders_file | "turnout,change_ls,wanted"            | "Ash,5,2027-06-14 08:00" | "Ash,5 L/s,8:00"
 }
 
+type Contents = pools(Canal) | orders(List<Order>)
+
+fn File.read(self, text: Str) -> Contents {
+  match self {
+    :canal_file => :pools(canal.parse(text, 1.5))
+    :orders_file => :orders(read_orders(text))
+  }
+}
+
 // How many pools or orders a file has, or else why it's refused.
 type Reading = rows(Int) | refused(Text)
 
-fn File.read(self, text: Str) -> Reading {
-  one_pool = "{File.canal_file.header}\n{File.canal_file.good_row}"
-  count = match self {
-    :canal_file => canal.parse(text, 1.5).chain.size
-    :orders_file => orders.parse(text, canal.parse(one_pool, 1.5)).size
-  }
-
-  :rows(count)
-}
-
 fn File.reading(self, text: Str) -> Reading {
-  @read(text) catch e { :refused("{e}") }
+  contents = @read(text) catch e { return :refused("{e}") }
+  match contents {
+    :pools(found) => :rows(found.chain.size)
+    :orders(found) => :rows(found.size)
+  }
 }
 
-pub fn open_quote(line: Int) -> Text {
+// Lines and quotes
+
+fn open_quote(line: Int) -> Text {
   "a quote isn't closed, on line {line} (a cell can't run over several lines)"
 }
 
@@ -84,6 +92,128 @@ test "every line after the header that isn't empty is one row, or the file is re
   expect_a_row_for_each_line(each(File.all), [Line.good(first)] + rest, each("\n", "\r\n"))
 }
 
+test "two ditto marks don't hide the row between them, even if it has a mistake" {
+  pools = """
+    turnout,length_m,storage_m2,routing,notes
+    Mill,2400,14400,12,lined
+    Orchard,3100,18600,11.5,"
+    ,900,5000,10,"
+    Sand Hollow,4200,21000,9,earth
+    """
+  expect File.canal_file.reading(pools) == :refused(open_quote(3))
+
+  hidden = each("Ash,7,{noon}", "Elm,7,{noon}", "Ash,,{noon}", "Ash,7,noon")
+  expect File.orders_file.reading("turnout,change_ls,wanted,notes\nAsh,5,{noon},\"\n{hidden},\"")
+    == :refused(open_quote(2))
+}
+
+// Turns each line's cells round, so that any column can come first or last.
+fn rotated(lines: [Text], places: Size) -> Text {
+  lines
+    .map(line => {
+      cells = line.split(',').list()
+      (cells[places..].map(cell => "{cell}") + cells[..places].map(cell => "{cell}")).join(",")
+    })
+    .join("\n")
+}
+
+// Quotes can change a turnout's name, so only a canal's pools are compared.
+fn Contents.has_same_rows(self, other: Contents) -> Bool {
+  if self is :pools(mine) and other is :pools(theirs) { return mine.chain == theirs.chain }
+  self == other
+}
+
+test "wherever two stray quotes fall, the file is refused or keeps all of its rows" {
+  file = each(File.all)
+  text = match file {
+    :canal_file => {
+      lines: List<Text> = ["{file.header},notes", "A,3,4,.5,", ",6, 9,1e-3,x", "B,9,2,1,y"]
+      rotated(lines, each(0..5)).replace(",", each(",", " , "))
+    }
+    :orders_file => {
+      lines: List<Text> = ["{file.header},notes", "Ash,+5,{noon},x", "Ash,-7,{noon},"]
+      rotated(lines[..each(2, 3)], each(0..4))
+    }
+  }
+
+  expected = file.read(text)
+  for close in 0..=text.size {
+    for open in 0..=close {
+      found = file.read("{text[..open]}\"{text[open..close]}\"{text[close..]}") catch _ { continue }
+      expect found.has_same_rows(expected)
+    }
+  }
+}
+
+fn either_file_with_a_row() -> (File, Text) {
+  if each(true, false) { (:canal_file, "A,3,4,1") } else { (:orders_file, "Ash,5,{noon}") }
+}
+
+test "a note may have commas, numbers and doubled quotes" {
+  (file, row) = either_file_with_a_row()
+  note = each("lined 1998, 2004, 2011, 2019, 2026", "Ash, 5, {noon}, again", `6"" pipe, ""new""`)
+  expect file.read("{file.header},notes\n{row},\"{note}\"") == file.read("{file.header}\n{row}")
+}
+
+test "no cell may run over several lines, even in the header, and even if no rows follow" {
+  (file, row) = either_file_with_a_row()
+  cell = each(
+    "1998\n2004\n2011",
+    "Ann, Bo, Cy,\nDi, or Ed",
+    "\r\n",
+    "gates 3, 4, and 5,\ncall first",
+    "Ash\n5\n{noon}",
+  )
+  after_name = row[row.find_or_end(',')..]
+  expect file.reading("{file.header},notes\n{row},\"{cell}\"") == :refused(open_quote(2))
+  expect file.reading("{file.header}\n\n\"{cell}\"{after_name}") == :refused(open_quote(3))
+  expect file.reading("\"{cell}\",{file.header}\nx,{row}") == :refused(open_quote(1))
+  expect file.reading("\u{feff}\n\"{cell}\",{file.header}\n") == :refused(open_quote(2))
+}
+
+test "a quote on its own is refused, with its line" {
+  (pools, ordered) = (File.canal_file, File.orders_file)
+  expect pools.reading("{pools.header}\nA,1,1,1\n\"B,1,1,1\nC,1,1,1\n") == :refused(open_quote(3))
+  expect ordered.reading("{ordered.header}\nAsh,5,{noon}\n\"Ash,5,{noon}")
+    == :refused(open_quote(3))
+  expect pools.reading("{pools.header}\n\"A\",1,1,1\n\n12\" pipe,1,1,1\n") is :refused(reason)
+    and reason.starts_with("an unquoted cell contains a quote, on line 4")
+}
+
+test "ditto marks don't lose an order, though the row above it is a comma short" with scenarios {
+  rows = """
+    turnout,change_ls,wanted,farm,note
+    Orchard,150,2027-06-14 06:00,Smith,
+    Orchard,-150,2027-06-15 06:00,"
+    Tail End,200,2027-06-14 08:00,",call first
+
+    """
+  with_tool(() => {
+    expect run_plan(highline, rows, "--flow 1000") == refused("in the orders, {open_quote(3)}")
+  })
+}
+
+test "ditto marks don't lose a pool, though it has a mistake of its own" with scenarios {
+  input = """
+    turnout,length_m,storage_m2,routing,note
+    Mill Lateral,2400,14400,12,"lined, 6"" pipe"
+    Orchard,3100,18600,11.5,"
+    ,900 m,5000,10,"
+    Tail End,3600,12600,5,
+
+    """
+  with_tool(() => {
+    expect run_command("table - --to 100", input: input) == refused(open_quote(3))
+  })
+}
+
+test "even an honest note can't run over several lines" with scenarios {
+  rows = "turnout,change_ls,wanted,note\nAsh,50,2027-06-14 09:00,\"call\nfirst\"\n"
+  with_tool(() => {
+    expect run_plan(quick_pools, rows, "--flow 100") == refused("in the orders, {open_quote(2)}")
+  })
+}
+
 test "whichever columns a header lacks, they're named with its line, whatever follows it" {
   file = each(File.all)
   typo = each("s", "\u{a0}", "\u{c}")  // Only spaces and tabs around a heading don't count.
@@ -110,7 +240,7 @@ type Column = length_m | storage_m2 | routing | change_ls
 
 // Reads a canal and an order that have this cell in the column, on line 3. The turnout's name and
 // a note look like numbers too.
-fn read_with(column: Column, cell: Str) -> (canal.Canal, List<orders.Order>) {
+fn read_with(column: Column, cell: Str) -> (Canal, List<Order>) {
   [length, storage, routing, change] = Column.all.map(other => {
     if other == column { "{cell}" } else if other == :routing { "1" } else { "2000" }
   }) else panic("there are four columns")
