@@ -18,13 +18,6 @@ test "each row is a pool, and a name gives it a turnout" {
   }
 }
 
-test "columns are found by name, and spaces around cells don't count" {
-  expect parse(
-    "routing, notes, storage_m2, turnout, length_m\r\n8, lined, 8192, Mill , 3000\r\n1,,9, ,9",
-    1.5,
-  ) == parse("{header}Mill,3000,8192,8\n,9,9,1\n", 1.5)
-}
-
 test "the limits themselves are accepted" {
   expect refusal("{header}A,1,1,0.001\nB,1000000,100000000,1000\n") == "accepted"
 }
@@ -60,83 +53,4 @@ test "a damaged file is refused, or has a pool for each of its turnouts" (positi
   if byte is some(other) { bytes[at] = other } else { bytes.truncate(at) }
   canal = parse(bytes.utf8_lossy(), 1.5) catch _ { return }
   expect canal.turnouts.all(turnout => turnout.pool < canal.chain.size)
-}
-
-test "other columns are ignored, even if they have the same name" {
-  expect parse(
-    "turnout,notes,length_m,storage_m2,routing,{each("notes,", " , ")}\nA,x,3,4,1,y,z",
-    1.5,
-  ) == parse("{header}A,3,4,1", 1.5)
-}
-
-table OtherHeading | text: Str {
-  notes            | "notes"
-  capital          | "Routing"
-  field            | "length"
-  blank            | ""
-}
-
-table Padding | text: Str {
-  tight       | ""
-  space       | " "
-  mixed       | " \t "
-}
-
-data OtherColumn { heading: OtherHeading, place: u8 }
-data CellStyle { left: Padding, right: Padding, is_quoted: Bool }
-
-// Writes the cells in each of the styles in turn.
-fn styled(rows: [List<Text>], styles: [CellStyle]) -> Text {
-  var text = "", written = 0
-  for row in rows {
-    for column, cell in row {
-      style = styles[written % styles.size]
-      quote = if style.is_quoted { "\"" } else { "" }
-      text.add("{style.left.text}{quote}{cell}{quote}{style.right.text}")
-      text.add(if column < row.size - 1 { "," } else { "\n" })
-      written += 1
-    }
-  }
-
-  text
-}
-
-test "neither other columns nor the cells' style changes the canal" (
-  others: List<OtherColumn>,
-  style: CellStyle,
-  more_styles: List<CellStyle>,
-) {
-  var rows: List<List<Text>> = [
-    ["turnout", "length_m", "storage_m2", "routing"],
-    ["Mill Lateral", "3000", "8192", "8"],
-    ["", "150", "16", "0.5"],
-  ]
-  for other in others {
-    at = Int(other.place) % (rows[0].size + 1)
-    for line, edit row in rows {
-      row.insert(at, if line == 0 { "{other.heading.text}" } else { "7" })
-    }
-  }
-
-  expect parse(styled(rows, [style] + more_styles), 1.5)
-    == parse("{header}Mill Lateral,3000,8192,8\n,150,16,0.5", 1.5)
-}
-
-test "one of the canal's own columns can't be given twice" {
-  name = each("turnout", "length_m", "storage_m2", "routing")
-  expect refusal("turnout,length_m,storage_m2,routing,{each("", " ")}{name}\nA,3,4,1,2")
-    == "two columns have the same name, on line 1"
-}
-
-test "spaces around a quoted cell don't count" {
-  expect parse(
-    "length_m, turnout,      storage_m2, routing\n3,        \"Ash, east\" , 4,          1",
-    1.5,
-  ) == parse("{header}\"Ash, east\",3,4,1", 1.5)
-}
-
-test "a name that's only white space, of any kind, is no turnout" {
-  space = each("\u{a0}", "\u{3000}", " \u{a0}\t", "\u{2028}")
-  expect parse("{header}\"{space}\",3,4,1\n\"{space}Mill{space}\",9,9,1", 1.5)
-    == parse("{header},3,4,1\nMill,9,9,1", 1.5)
 }

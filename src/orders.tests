@@ -37,12 +37,6 @@ test "each row is an order, with its line and its turnout's pool" {
     ]
 }
 
-test "columns are found by name, and spaces and other columns don't count" {
-  expect read_orders(
-    "\u{feff}farm, wanted ,farm,change_ls,turnout\r\nx, \"{noon}\" ,y,\t5.0 ,\u{a0}Ash \r\n"
-  ) == read_orders("{header}Ash,5,{noon}")
-}
-
 test "a file may have no orders" {
   expect read_orders(each(header, "\nnotes, wanted,change_ls,turnout\n\n")) == []
 }
@@ -51,10 +45,6 @@ test "a file that's empty or has only empty lines is refused" {
   expect read_orders(
     "{each("", "\u{feff}")}{each("", "\n", "\n\n\n", "\r\n\r\n")}"
   ) fails EmptyFile {}
-}
-
-test "a header on one line hides no order, whatever its other columns are called" {
-  expect read_orders("turnout,change_ls,wanted,Ash,2027\n") == []
 }
 
 test "an order has to name just one turnout, even if it's for nothing" {
@@ -76,12 +66,4 @@ test "a bad row is refused, with its line" {
     == "wanted: must be YYYY-MM-DD HH:MM, in 2000 to 2099, on line 3"
   expect refusal("{header}{each("Ash,5", " ")}")
     == "a row has a different number of cells than the header, on line 2"
-  expect refusal("turnout,change_ls,wanted,wanted") == "two columns have the same name, on line 1"
-}
-
-test "an order with no header above it isn't taken for the header" {
-  expect refusal("\nAsh,5,{noon}\n\n")
-    == "the header lacks the columns turnout, change_ls, wanted, on line 2"
-  expect refusal("\nturnout,change,wanted\n\n")
-    == "the header lacks the column change_ls, on line 2"
 }

@@ -1,6 +1,6 @@
-// Every test of how a CSV file is read belongs here, and should try both files. What a pool's or an
-// order's values may be is tested in canal.tests and orders.tests.
-import server/scenarios { run_command }
+// Every test of how a CSV file is read belongs here, whichever file it tries. What a pool's or an
+// order's own values may be is tested in canal.tests and orders.tests.
+import server/scenarios { CommandResult, run_command }
 import ./canal { Canal }
 import ./main { highline, quick_pools, refused, run_plan, with_tool }
 import ./orders { Order, noon, read_orders }
@@ -214,6 +214,8 @@ test "even an honest note can't run over several lines" with scenarios {
   })
 }
 
+// The header
+
 test "whichever columns a header lacks, they're named with its line, whatever follows it" {
   file = each(File.all)
   typo = each("s", "\u{a0}", "\u{c}")  // Only spaces and tabs around a heading don't count.
@@ -234,6 +236,142 @@ test "whichever columns a header lacks, they're named with its line, whatever fo
   expect file.reading("{"\n".repeat(above)}{headings.join(",")}{below}")
     == :refused("the header lacks the {columns} {lacking.join(", ")}, on line {above + 1}")
 }
+
+test "a header that lacks a column is refused, even if it's an order or has no rows" {
+  expect File.orders_file.reading("\nAsh,5,{noon}\n\n")
+    == :refused("the header lacks the columns turnout, change_ls, wanted, on line 2")
+  expect File.orders_file.reading("\nturnout,change,wanted\n\n")
+    == :refused("the header lacks the column change_ls, on line 2")
+}
+
+test "a header that lacks a column is blamed, and not the row below it" with scenarios {
+  rows = "Ash,50,2027-06-14 09:00\nBirch,60,2027-06-14 10:00\n"
+  with_tool(() => {
+    expect run_plan(quick_pools, "turnout,change,wanted\n{rows}", "--flow 100")
+      == refused("in the orders, the header lacks the column change_ls, on line 1")
+    expect run_plan(quick_pools, rows, "--flow 100") == refused(
+      "in the orders, the header lacks the columns turnout, change_ls, wanted, on line 1"
+    )
+    expect run_command("table -", input: "turnout,length,storage_m2,routing\nAsh,899,1,1\n")
+      == refused("the header lacks the column length_m, on line 1")
+  })
+}
+
+test "a header on one line hides no row, whatever its other columns are called" {
+  expect File.orders_file.reading("turnout,change_ls,wanted,Ash,2027\n") == :rows(0)
+}
+
+test "a file's own columns can't be given twice" {
+  repeated = Reading.refused("two columns have the same name, on line 1")
+  (file, row) = either_file_with_a_row()
+  name = each(file.header.split(',').list())
+  header = "{file.header},{each("", " ")}{name}"
+  expect file.reading(each(header, "{header}\n{row},2")) == repeated
+}
+
+test "a heading that only a form feed or a CR sets apart from a column's own is a repeat" {
+  file = each(File.all)
+  twin = each("\u{c}turnout", "\"turnout\r\"")
+  expect file.reading("{file.header},{twin}\n{file.good_row},Birch")
+    == :refused("two columns have the same name, on line 1")
+}
+
+// Columns and cells
+
+// The text is read just as these rows are, under the plain header.
+fn File.expect_rows(self, text: Str, plain_rows: Str) {
+  expect @read(text) == @read("{@header}\n{plain_rows}")
+}
+
+test "columns are found by name, and spaces and other columns don't count" {
+  File.canal_file.expect_rows(
+    "routing, notes, storage_m2, turnout, length_m\r\n8, lined, 8192, Mill , 3000\r\n1,,9, ,9",
+    "Mill,3000,8192,8\n,9,9,1\n",
+  )
+  File.orders_file.expect_rows(
+    "\u{feff}farm, wanted ,farm,change_ls,turnout\r\nx, \"{noon}\" ,y,\t5.0 ,\u{a0}Ash \r\n",
+    "Ash,5,{noon}",
+  )
+}
+
+test "other columns are ignored, even if they have the same name" {
+  File.canal_file.expect_rows(
+    "turnout,notes,length_m,storage_m2,routing,{each("notes,", " , ")}\nA,x,3,4,1,y,z",
+    "A,3,4,1",
+  )
+}
+
+test "spaces around a quoted cell don't count" {
+  File.canal_file.expect_rows(
+    "length_m, turnout,      storage_m2, routing\n3,        \"Ash, east\" , 4,          1",
+    "\"Ash, east\",3,4,1",
+  )
+}
+
+test "a name that's only white space, of any kind, is no turnout" {
+  space = each("\u{a0}", "\u{3000}", " \u{a0}\t", "\u{2028}")
+  File.canal_file.expect_rows(
+    "{File.canal_file.header}\n\"{space}\",3,4,1\n\"{space}Mill{space}\",9,9,1",
+    ",3,4,1\nMill,9,9,1",
+  )
+}
+
+table OtherHeading | text: Str {
+  notes            | "notes"
+  capital          | "Routing"
+  field            | "length"
+  blank            | ""
+}
+
+table Padding | text: Str {
+  tight       | ""
+  space       | " "
+  mixed       | " \t "
+}
+
+data OtherColumn { heading: OtherHeading, place: u8 }
+data CellStyle { left: Padding, right: Padding, is_quoted: Bool }
+
+// Writes the cells in each of the styles in turn.
+fn styled(rows: [List<Text>], styles: [CellStyle]) -> Text {
+  var text = "", written = 0
+  for row in rows {
+    for column, cell in row {
+      style = styles[written % styles.size]
+      quote = if style.is_quoted { "\"" } else { "" }
+      text.add("{style.left.text}{quote}{cell}{quote}{style.right.text}")
+      text.add(if column < row.size - 1 { "," } else { "\n" })
+      written += 1
+    }
+  }
+
+  text
+}
+
+test "neither other columns nor the cells' style changes the canal" (
+  others: List<OtherColumn>,
+  style: CellStyle,
+  more_styles: List<CellStyle>,
+) {
+  var rows: List<List<Text>> = [
+    ["turnout", "length_m", "storage_m2", "routing"],
+    ["Mill Lateral", "3000", "8192", "8"],
+    ["", "150", "16", "0.5"],
+  ]
+  for other in others {
+    at = Int(other.place) % (rows[0].size + 1)
+    for line, edit row in rows {
+      row.insert(at, if line == 0 { "{other.heading.text}" } else { "7" })
+    }
+  }
+
+  File.canal_file.expect_rows(
+    styled(rows, [style] + more_styles),
+    "Mill Lateral,3000,8192,8\n,150,16,0.5",
+  )
+}
+
+// Numbers
 
 // The columns that hold numbers.
 type Column = length_m | storage_m2 | routing | change_ls
@@ -286,9 +424,48 @@ test "a whole number may have an exponent" {
   expect read_with(column, each("1e+03", "1.000e+03")) == read_with(column, "1000")
 }
 
-test "a heading that only a form feed or a CR sets apart from a column's own is a repeat" {
-  file = each(File.all)
-  twin = each("\u{c}turnout", "\"turnout\r\"")
-  expect file.reading("{file.header},{twin}\n{file.good_row},Birch")
-    == :refused("two columns have the same name, on line 1")
+test "plans from sheets that were exported to three places" with scenarios {
+  canal_text = "turnout,length_m,storage_m2,routing\nA,900.000,5000.000,10.000\n"
+  rows = """
+    turnout,change_ls,wanted
+    A,150.000,2027-06-14 06:00
+    A,-85.000,2027-06-14 12:00
+    A,0.000,2027-06-14 13:00
+    A,1.000,2027-06-14 18:00
+
+    """
+  stdout = """
+    move                change     flow
+    2027-06-14 05:30  +150 L/s  250 L/s
+    2027-06-14 12:00   -85 L/s  165 L/s
+    2027-06-14 17:45    +1 L/s  166 L/s
+
+    turnout    change            wanted              move              arrives
+    A        +150 L/s  2027-06-14 06:00  2027-06-14 05:30  2027-06-14 05:58:54
+    A         -85 L/s  2027-06-14 12:00  2027-06-14 12:00  2027-06-14 12:10:53
+    A           0 L/s  2027-06-14 13:00              none                 none
+    A          +1 L/s  2027-06-14 18:00  2027-06-14 17:45  2027-06-14 17:59:10
+
+    """
+  with_tool(() => {
+    expect run_plan(canal_text, rows, "--flow 100") == CommandResult { stdout }
+  })
+}
+
+test "prints the table for a sheet with every oddity that's allowed" with scenarios {
+  input = "\u{feff}note,routing, storage_m2 ,note,turnout,length_m\r\n"
+    + "\"lined, 6\"\" pipe\",12.000,1e+04,,\"Mill, east\" ,\t2400.000\r\n"
+    + "\r\n"
+    + ",9.5,5000.00,x,\u{a0},900\r\n"
+    + "1.000,1.00E-01,60,,7.000,15\r\n"
+  stdout = """
+    turnout     +100 L/s  +200 L/s  +300 L/s
+    Mill, east   0:28:04   0:27:21   0:27:07
+    7.000        0:48:24   0:45:26   0:44:08
+
+    """
+  with_tool(() => {
+    expect run_command("table - --to 300 --hours 2 --stepper reference", input: input)
+      == CommandResult { stdout }
+  })
 }
