@@ -1,29 +1,25 @@
-import ./canal { Turnout }
-import ./orders { Order }
-import ./schedule { Timing }
-
-fn delivery(move: Time, change: FlowChange) -> Delivery {
-  order = Order { line: 2, turnout: Turnout { name: "Ash", pool: 0 }, change, wanted: 1 << 30 }
-  Delivery { order, timing: if change == 0 { none } else { Timing { move, arrives: move + 1 } } }
-}
+import ./samples { delivery }
 
 test "orders that move together share a line, even if they cancel" {
-  expect moves([delivery(120, 7), delivery(60, -50), delivery(120, 2), delivery(60, 50)], 0)
+  later = [7, 2].map(change => delivery(change, move: 120))
+  canceling = [-50, 50].map(change => delivery(change, move: 60))
+  expect moves([later[0], canceling[0], later[1], canceling[1]], 0)
     == [Move { at: 60, change: 0, flow: 0 }, Move { at: 120, change: 9, flow: 9 }]
 }
 
-test "an order of zero makes no line" { expect moves([delivery(60, 0)], 5) == [] }
+test "an order of zero makes no line" { expect moves([delivery(0, move: 60)], 5) == [] }
 
 test "the flow may get to its limits, and orders may pass them within one move" {
-  expect moves([max_flow, max_flow, -max_flow].map(change => delivery(60, change)), 0)
+  expect moves([max_flow, max_flow, -max_flow].map(change => delivery(change, move: 60)), 0)
     == [Move { at: 60, change: max_flow, flow: max_flow }]
-  expect moves([-max_flow, -max_flow, max_flow].map(change => delivery(60, change)), max_flow)
+  expect moves([-max_flow, -max_flow, max_flow].map(change => delivery(change, move: 60)), max_flow)
     == [Move { at: 60, change: -max_flow, flow: 0 }]
 }
 
 test "the earliest flow out of range is refused, though a later move would mend it" {
-  expect moves([delivery(180, 9), delivery(120, -1), delivery(60, -6)], 5) fails :too_low(60)
-  expect moves([delivery(120, -9), delivery(60, 1)], max_flow) fails :too_high(60)
+  mended = [delivery(9, move: 180), delivery(-1, move: 120), delivery(-6, move: 60)]
+  expect moves(mended, 5) fails :too_low(60)
+  expect moves([delivery(-9, move: 120), delivery(1, move: 60)], max_flow) fails :too_high(60)
 }
 
 type FewTimes = Time where it < 4
@@ -32,7 +28,7 @@ type Tenths = Int where -10 <= it <= 10
 test "each flow is the first plus all that has moved" (drawn: List<(FewTimes, Tenths)>) {
   first_flow = each(0, max_flow / 2, max_flow)
   orders = drawn.map(((at, tenths)) => (at, tenths * max_flow / 10))
-  deliveries = orders.map(((at, change)) => delivery(at, change))
+  deliveries = orders.map(((at, change)) => delivery(change, move: at))
   var expected = List<Move>()
   for at in 0..4 {
     together = orders.filter(order => order.0 == at and order.1 != 0)

@@ -1,7 +1,28 @@
-// Types for generated canals. Pools drawn from the whole of their range would take days to pass a
-// change on, so a short run of them would show nothing.
-import ./pools { Pool, one }
+// Sample values that the tests of several modules share.
+import ./calendar { Time, Wanted }
+import ./canal { Turnout }
+import ./orders { Order }
+import ./pools { FlowChange, Pool, one }
+import ./schedule { Delivery, Timing }
 
+pub const midday: Wanted = calendar.parse("2027-06-14 12:00") else panic("that's a time")
+
+// An order that has been timed by hand. It arrives a second after its move.
+pub fn delivery(
+  change: FlowChange,
+  move: Time,
+  wanted: Wanted = midday,
+  line: Int = 2,
+  pool: Size = 0,
+) -> Delivery {
+  Delivery {
+    order: Order { line, turnout: Turnout { name: "T{pool}", pool }, change, wanted },
+    timing: if change == 0 { none } else { Timing { move, arrives: move + 1 } },
+  }
+}
+
+// The rest is for generated canals. Pools drawn from the whole of their range would take days to
+// pass a change on, so a short run of them would show nothing.
 pub type SmallChange = Int where -300 <= it <= 300
 pub type SmallThreshold = Int where 1 <= it <= 40
 
