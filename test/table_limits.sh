@@ -1,5 +1,5 @@
 #!/bin/sh
-# Runs the built program at the ends of its limits, and compares the steppers at a real size.
+# Runs the built program's tables at their limits, and compares the steppers at a real size.
 set -eu
 header=turnout,length_m,storage_m2,routing
 
