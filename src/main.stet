@@ -1,74 +1,20 @@
-// The command line. Only this module reads or prints anything.
+// Runs each command. Only this module reads a file or prints a result.
 import cli
 import io
 import system
 import ./bench
 import ./canal
+import ./command_line { BenchOptions, PlanOptions, TableOptions }
 import ./headgate
 import ./lag_table
 import ./layout
 import ./orders
 import ./overtaking
 import ./plan_layout
-import ./pools { Flow, FlowChange, Threshold, Watch, WaveSpeed }
-import ./pools { max_flow, max_hours, steps_per_hour }
+import ./pools { Watch, steps_per_hour }
 import ./schedule
-import ./shifts { Shift }
 
 must only panic explicitly
-
-// Works out when a change at a canal's headgate reaches each turnout.
-type Command =
-  | table(canal: cli.FileOrDash, TableOptions)  // print the lags for a canal's CSV file
-  | plan(canal: cli.FileOrDash, orders: cli.FileOrDash, PlanOptions)  // plan the headgate's moves
-  | bench(BenchOptions)  // time the two steppers on long canals
-
-data TableOptions {
-  from: FlowChange = 100,              // the first flow change in L/s, negative for a cut
-  to: FlowChange = 500,                // the most that the last can be
-  spacing: Spacing = 100,              // the difference between one and the next
-  threshold: Threshold = 10,           // the change in L/s that counts as an arrival
-  wave_speed: WaveSpeed = 1.5,         // how fast a change crosses a pool, in m/s
-  hours: Hours = 720,                  // how long to follow each change
-  stepper: lag_table.Stepper = :fast,  // both give the same table
-} where from <= to, "--from is above --to"
-
-data PlanOptions {
-  flow: Flow,                          // the headgate's L/s before the first move
-  share: schedule.Share = 90,          // the percentage of an order that its farmer needs
-  interval: schedule.Interval = 15,    // the minutes between allowed moves, from midnight
-  shift: Shift = shifts.all_day,       // the part of each day in which moves are allowed
-  wave_speed: WaveSpeed = 1.5,         // how fast a change crosses a pool, in m/s
-  hours: Hours = 720,                  // how long to follow each change
-  stepper: lag_table.Stepper = :fast,  // both give the same plan
-} where schedule.allows_a_move(interval, shift), "--shift holds no multiple of --every"
-
-data BenchOptions {
-  sizes: List<bench.PoolCount> = [30, 100, 300],  // a canal's size, or else 30, 100 and 300
-  change: bench.Change = 500,                     // the flow change in L/s
-}
-
-type Spacing = Int where 1 <= it <= 2 * max_flow
-type Hours = Int where 1 <= it <= max_hours
-
-Command is cli.Cli
-TableOptions is cli.Cli { spacing as "--by", stepper as "--stepper" }
-
-PlanOptions is cli.Cli {
-  interval as "--every", shift as "--shift HH:MM-HH:MM", stepper as "--stepper"
-}
-
-BenchOptions is cli.Cli { sizes as "--pools" }
-
-fn TableOptions.changes(self) -> List<FlowChange> {
-  claim result.size == (@to - @from) / @spacing + 1
-  claim every i, change in result { change == @from + i * @spacing }
-
-  var changes = List<FlowChange>()
-  for change in @from..=@to by @spacing { changes.push(change) }
-
-  changes
-}
 
 fn print_table(file: Path?, options: TableOptions) -> u8 {
   // What's laid out is the table for the canal that was read, and for the options.
@@ -140,14 +86,6 @@ fn print_plan(canal_file: Path?, orders_file: Path?, options: PlanOptions) -> u8
   claim before plan_layout.render(_, _) { warn_of_cuts called }
   claim warn_of_cuts.calls.size <= 1
 
-  if times_given("--shift") > 1 {
-    return cli.report(cli.invalid("canal-lag plan", "--shift can only be given once"))
-  }
-
-  if canal_file is none and orders_file is none {
-    return cli.report(cli.invalid("canal-lag plan", "CANAL and ORDERS can't both be -"))
-  }
-
   canal_text = read_text(canal_file, "canal's") catch e { return report(e.exit_code, e.message) }
   orders_text = read_text(orders_file, "orders'") catch e { return report(e.exit_code, e.message) }
   waterway = canal.parse(canal_text, options.wave_speed) catch e { return report(1, "{e}") }
@@ -185,18 +123,6 @@ fn print_timings(options: BenchOptions) -> u8 {
   print(add => add(timings))
 }
 
-// The cli library keeps a repeated option's last value, or else refuses every repeat. A List would
-// see them all, but --help would then say that the option can be repeated.
-fn times_given(option: Str) -> Int {
-  var count = 0
-  for argument in Env.args() {
-    if argument == "--" { break }  // The rest are files.
-    if argument.cut('=').0 == option { count += 1 }
-  }
-
-  count
-}
-
 data Unreadable { exit_code: u8, message: Text }
 
 fn read_text(file: Path?, whose: Str) -> Text {
@@ -218,7 +144,7 @@ fn report(exit_code: u8, message: Str) -> u8 {
 }
 
 fn main() -> u8 {
-  command = cli.read<Command>("canal-lag") catch e { return cli.report(e) }
+  command = command_line.read() catch e { return cli.report(e) }
   match command {
     :table(file, options) => print_table(file.path(), options)
     :plan(canal_file, orders_file, options) =>
