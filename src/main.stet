@@ -5,14 +5,11 @@ import system
 import ./bench
 import ./canal
 import ./command_line { BenchOptions, PlanOptions, TableOptions }
-import ./headgate
 import ./lag_table
 import ./layout
-import ./orders
-import ./overtaking
 import ./plan_layout
+import ./planning
 import ./pools { Watch, steps_per_hour }
-import ./schedule
 
 must only panic explicitly
 
@@ -43,69 +40,29 @@ fn print_table(file: Path?, options: TableOptions) -> u8 {
 }
 
 fn print_plan(canal_file: Path?, orders_file: Path?, options: PlanOptions) -> u8 {
-  // What's laid out is the plan for the canal and orders that were read, and for the options.
-  claim before canal.parse(_, speed) { speed == options.wave_speed }
-  claim before orders.parse(_, named) { last canal.parse returned parsed and named == parsed }
-  claim before schedule.build(chain, scheduled, rules) {
-    last canal.parse returned parsed
-      and chain == parsed.chain
-      and last orders.parse returned ordered
-      and scheduled == ordered
-      and rules.share == options.share
-      and rules.interval == options.interval
-      and rules.shift == options.shift
-      and rules.horizon == options.hours * 3600
-      and rules.stepper == options.stepper
-  }
-
-  claim before headgate.moves(deliveries, flow) {
-    last schedule.build returned built and deliveries == built and flow == options.flow
+  // What's laid out is the plan for the options, once its overtaken cuts have been warned of. A
+  // refused plan has no warnings.
+  claim before planning.make(_, _, asked) { asked == options }
+  claim before warn_of_cuts(lines) {
+    last planning.make returned made and lines == made.overtaken_cuts
   }
 
   claim before plan_layout.render(moves, deliveries) {
-    last headgate.moves returned added
-      and moves == added
-      and last schedule.build returned built
-      and deliveries == built
+    last planning.make returned made
+      and moves == made.moves
+      and deliveries == made.deliveries
+      and warn_of_cuts called
   }
 
-  claim before plan_layout.render(moves, _) {
-    every move in moves { schedule.is_in_shift(move.at, options.shift) }
-  }
-
-  // A plan is only laid out once its overtaken cuts have been warned of, and a refused one has
-  // none.
-  claim before overtaking.overtaken_cuts(deliveries) {
-    last schedule.build returned built and deliveries == built and headgate.moves returned _
-  }
-
-  claim before warn_of_cuts(lines) {
-    last overtaking.overtaken_cuts returned cuts and lines == cuts
-  }
-
-  claim before plan_layout.render(_, _) { warn_of_cuts called }
   claim warn_of_cuts.calls.size <= 1
 
   canal_text = read_text(canal_file, "canal's") catch e { return report(e.exit_code, e.message) }
   orders_text = read_text(orders_file, "orders'") catch e { return report(e.exit_code, e.message) }
-  waterway = canal.parse(canal_text, options.wave_speed) catch e { return report(1, "{e}") }
-  rules = schedule.Rules {
-    share: options.share,
-    interval: options.interval,
-    shift: options.shift,
-    horizon: options.hours * steps_per_hour,
-    stepper: options.stepper,
-  }
-
-  deliveries = schedule.build(waterway.chain, orders.parse(orders_text, waterway), rules) catch e {
-    return report(1, "in the orders, {e}")
-  }
-
-  moves = headgate.moves(deliveries, options.flow) catch e { return report(1, "{e}") }
+  plan = planning.make(canal_text, orders_text, options) catch e { return report(1, "{e}") }
 
   // The warnings come first, since a reader that stops early, as `head` does, ends the program.
-  warn_of_cuts(overtaking.overtaken_cuts(deliveries))
-  text = plan_layout.render(moves, deliveries)
+  warn_of_cuts(plan.overtaken_cuts)
+  text = plan_layout.render(plan.moves, plan.deliveries)
   print(add => add(text))
 }
 
