@@ -4,7 +4,7 @@ import io
 import system
 import ./bench
 import ./canal
-import ./command_line { BenchOptions, PlanOptions, TableOptions }
+import ./command_line { BenchOptions, Command, PlanOptions, TableOptions }
 import ./lag_table
 import ./layout
 import ./plan_layout
@@ -13,7 +13,21 @@ import ./pools { Watch, steps_per_hour }
 
 must only panic explicitly
 
-fn print_table(file: Path?, options: TableOptions) -> u8 {
+// It begins every warning and failure that this module writes to standard error.
+const message_prefix: Literal = "canal-lag: "
+
+// Why a command stopped. Its exit code is one of those in README.md.
+data Failure { exit_code: u8, message: Text }
+
+fn refusal(message: Text) -> Failure { Failure { exit_code: 1, message } }
+
+fn unreadable(cause: io.Error) -> Failure { Failure { exit_code: 2, message: "{cause}" } }
+
+fn lost_output(cause: io.Error) -> Failure {
+  Failure { exit_code: 3, message: "the output is incomplete: {cause}" }
+}
+
+fn print_table(file: Path?, options: TableOptions) {
   // What's laid out is the table for the canal that was read, and for the options.
   claim before canal.parse(_, speed) { speed == options.wave_speed }
   claim before lag_table.build(stepper, chain, changes, watch) {
@@ -32,14 +46,16 @@ fn print_table(file: Path?, options: TableOptions) -> u8 {
       and identical(lags, built)
   }
 
-  text = read_text(file, "canal's") catch e { return report(e.exit_code, e.message) }
-  waterway = canal.parse(text, options.wave_speed) catch e { return report(1, "{e}") }
+  text = read_text(file, "canal's")
+  waterway = canal.parse(text, options.wave_speed) catch e { fail refusal("{e}") }
   watch = Watch { threshold: options.threshold, horizon: options.hours * steps_per_hour }
   table = lag_table.build(options.stepper, waterway.chain, options.changes(), watch)
-  print(add => layout.write(waterway, table, add))
+
+  // A table can be far larger as text, so it's written out a piece at a time.
+  io.with_stdout(add => layout.write(waterway, table, add)) catch e { fail lost_output(e) }
 }
 
-fn print_plan(canal_file: Path?, orders_file: Path?, options: PlanOptions) -> u8 {
+fn print_plan(canal_file: Path?, orders_file: Path?, options: PlanOptions) {
   // What's laid out is the plan for the options, once its overtaken cuts have been warned of. A
   // refused plan has no warnings.
   claim before planning.make(_, _, asked) { asked == options }
@@ -56,56 +72,52 @@ fn print_plan(canal_file: Path?, orders_file: Path?, options: PlanOptions) -> u8
 
   claim warn_of_cuts.calls.size <= 1
 
-  canal_text = read_text(canal_file, "canal's") catch e { return report(e.exit_code, e.message) }
-  orders_text = read_text(orders_file, "orders'") catch e { return report(e.exit_code, e.message) }
-  plan = planning.make(canal_text, orders_text, options) catch e { return report(1, "{e}") }
+  canal_text = read_text(canal_file, "canal's")
+  orders_text = read_text(orders_file, "orders'")
+  plan = planning.make(canal_text, orders_text, options) catch e { fail refusal("{e}") }
 
   // The warnings come first, since a reader that stops early, as `head` does, ends the program.
   warn_of_cuts(plan.overtaken_cuts)
-  text = plan_layout.render(plan.moves, plan.deliveries)
-  print(add => add(text))
+  print(plan_layout.render(plan.moves, plan.deliveries))
 }
 
 fn warn_of_cuts(lines: [Int]) {
   if lines.is_empty() { return }
   warnings = lines.map(line => {
-    "canal-lag: warning: the cut on line {line} is overtaken by a rise at the same turnout"
+    "{message_prefix}warning: the cut on line {line} is overtaken by a rise at the same turnout"
   })
 
   io.print_error(warnings.join("\n"))
 }
 
-fn print_timings(options: BenchOptions) -> u8 {
-  timings = options.sizes.map(size => bench.report(size, options.change)).join("\n")
-  print(add => add(timings))
+fn print_timings(options: BenchOptions) {
+  print(options.sizes.map(size => bench.report(size, options.change)).join("\n"))
 }
-
-data Unreadable { exit_code: u8, message: Text }
 
 fn read_text(file: Path?, whose: Str) -> Text {
-  bytes = io.reader_or_stdin(file).read_all() catch e {
-    fail Unreadable { exit_code: 2, message: "{e}" }
-  }
-
-  bytes.into_text() else fail Unreadable { exit_code: 1, message: "the {whose} file isn't UTF-8" }
+  bytes = io.reader_or_stdin(file).read_all() catch e { fail unreadable(e) }
+  bytes.into_text() else fail refusal("the {whose} file isn't UTF-8")
 }
 
-fn print(write: fn(fn([u8]) fails io.Error) fails io.Error) -> u8 {
-  io.with_stdout(write) catch e { return report(3, "the output is incomplete: {e}") }
-  0
+fn print(text: Str) {
+  io.with_stdout(add => add(text)) catch e { fail lost_output(e) }
 }
 
-// Prints the message on standard error, with any control characters escaped, and returns the code.
-fn report(exit_code: u8, message: Str) -> u8 {
-  io.report(exit_code, "canal-lag: {system.unquoted_line(message)}")
-}
-
-fn main() -> u8 {
-  command = command_line.read() catch e { return cli.report(e) }
+fn run(command: Command) {
   match command {
     :table(file, options) => print_table(file.path(), options)
     :plan(canal_file, orders_file, options) =>
       print_plan(canal_file.path(), orders_file.path(), options)
     :bench(options) => print_timings(options)
   }
+}
+
+fn main() -> u8 {
+  command = command_line.read() catch e { return cli.report(e) }
+  run(command) catch e {
+    // Any control characters in the message are escaped.
+    return io.report(e.exit_code, "{message_prefix}{system.unquoted_line(e.message)}")
+  }
+
+  0
 }
