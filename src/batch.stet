@@ -11,7 +11,7 @@ import ./ladder { Ladder, max_size, max_spacing }
 import ./model { cell_at, column_of, has_lags, lag_in, place_of, pool_of }
 import ./pools { Flow, PackedLag, Pool, Step, Watch, no_arrival, one, pack, unpack }
 import ./rises { Rises, is_intact, is_steady, slice_steps }
-import ./rows { Row, lanes, lowest }
+import ./lane_vectors { Vector, lanes, lowest }
 
 part proofs/slices
 
@@ -223,7 +223,7 @@ simd fn route(
 
 // Turns the flow into a pool, as a step begins, into the flow out of it.
 inline fn take_excess(
-  edit flow: Row,
+  edit flow: Vector,
   pool: BatchPool,
   gauge: ProofOnly<Gauge>,
   step: ProofOnly<Int>,

@@ -10,7 +10,7 @@ import ./rises { Form, Rises, Steps, not_yet, slice_steps }
 import ./rises {
   are_apart, has_counts, has_form, has_times, is_intact, is_steady, is_stride, rise_in,
 }
-import ./rows { Row, any_negative, highest, lanes, lowest, quotient }
+import ./lane_vectors { Vector, any_negative, highest, lanes, lowest, quotient }
 
 part proofs/strides
 
@@ -48,10 +48,10 @@ const max_room = max_spacing + slice_steps
 
 pub type BatchPool {
   ladder: Ladder,
-  room: Row,                 // The litres that it can gain and stay below its next rung.
-  spare: [u16; lanes],       // That rung's.
-  pub readonly excess: Row,  // Its inflow less its outflow, in L/s.
-  peak: i16,                 // The most excess in any lane.
+  room: Vector,                 // The litres that it can gain and stay below its next rung.
+  spare: [u16; lanes],          // That rung's.
+  pub readonly excess: Vector,  // Its inflow less its outflow, in L/s.
+  peak: i16,                    // The most excess in any lane.
 } where every l in 0..lanes { 0 <= room[l] <= max_room and 0 <= excess[l] <= peak }
 
 // As a step begins, this is the model's pool below a gauge.
@@ -78,7 +78,7 @@ spec fn is_lane_at(
     and excess == gauge.flow(lane, step - 1) - outflow
 }
 
-pub fn BatchPool.new(ladder: Ladder, inflow: Row, gauge: ProofOnly<Gauge>) -> BatchPool {
+pub fn BatchPool.new(ladder: Ladder, inflow: Vector, gauge: ProofOnly<Gauge>) -> BatchPool {
   require every l in 0..lanes { inflow[l] >= 0 }
   proved require gauge.has_pool() and ladder.fits(gauge.drain_rate())
   proved require every l in 0..lanes { gauge.flow(l, -1) == inflow[l] and gauge.litres(l, -1) == 0 }
@@ -164,9 +164,9 @@ pub fn BatchPool.advance(edit self, edit rises: Rises, gauge: ProofOnly<Gauge>) 
 // leaves the pool as it was. Each number of bits in the stride has its own unrolled division.
 fn BatchPool.take_strides(
   edit self,
-  inflow: [Row],
+  inflow: [Vector],
   inflow_stride: Steps,
-  edit outflow: [Row],
+  edit outflow: [Vector],
   stride: Steps,
   gauge: ProofOnly<Gauge>,
 ) -> Form? {
@@ -200,9 +200,9 @@ fn BatchPool.take_strides(
 // `stet asm take_strides_of`.
 simd fn BatchPool.take_strides_of<bits>(
   edit self,
-  inflow: [Row],
+  inflow: [Vector],
   inflow_stride: Steps,
-  edit outflow: [Row],
+  edit outflow: [Vector],
   stride: Steps,
   gauge: ProofOnly<Gauge>,
 ) -> Form? {
@@ -315,7 +315,7 @@ spec fn can_climb(room: Int, excess: Int, steps: Int, most_steps: Int) -> Bool {
 }
 
 // Takes a step for each row of counts. Returns the most that any outflow rose in one.
-simd fn BatchPool.take_steps(edit self, edit counts: [Row], gauge: ProofOnly<Gauge>) -> Int {
+simd fn BatchPool.take_steps(edit self, edit counts: [Vector], gauge: ProofOnly<Gauge>) -> Int {
   proved require @is_at(gauge, 0), has_counts(counts, gauge)
   claim @is_at(gauge, counts.size), has_counts(counts, gauge.below())
   claim every row in counts {
@@ -324,7 +324,7 @@ simd fn BatchPool.take_steps(edit self, edit counts: [Row], gauge: ProofOnly<Gau
 
   simd512.enable()
   Ladder { spacing, part, period, .. } = @ladder
-  var room = @room, excess = @excess, spare = @spare, most: Row = [0; lanes]
+  var room = @room, excess = @excess, spare = @spare, most: Vector = [0; lanes]
   spec below = gauge.below()
   for step, edit row in counts {
     invariant every k in 0..lanes { 0 <= room[k] <= max_room and 0 <= excess[k] }
@@ -349,7 +349,7 @@ simd fn BatchPool.take_steps(edit self, edit counts: [Row], gauge: ProofOnly<Gau
       room[l] -= excess[l]
     }
 
-    var count: Row = [0; lanes]
+    var count: Vector = [0; lanes]
     spec var passes = 0
     while any_negative(room) {
       invariant every k in 0..lanes {

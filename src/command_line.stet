@@ -20,7 +20,7 @@ const default_stepper: Stepper = :fast
 pub data TableOptions {
   from: FlowChange = 100,                      // the first flow change in L/s, negative for a cut
   to: FlowChange = 500,                        // the most that the last can be
-  spacing: Spacing = 100,                      // the difference between one and the next
+  increment: Increment = 100,                  // the difference between one and the next
   threshold: Threshold = 10,                   // the change in L/s that counts as an arrival
   wave_speed: WaveSpeed = default_wave_speed,  // how fast a change crosses a pool, in m/s
   hours: Hours = default_hours,                // how long to follow each change
@@ -66,11 +66,11 @@ pub data BenchOptions {
   change: bench.Change = 500,                     // the flow change in L/s
 }
 
-pub type Spacing = Int where 1 <= it <= 2 * max_flow
+pub type Increment = Int where 1 <= it <= 2 * max_flow
 pub type Hours = Int where 1 <= it <= max_hours
 
 Command is cli.Cli
-TableOptions is cli.Cli { spacing as "--by", stepper as "--stepper" }
+TableOptions is cli.Cli { increment as "--by", stepper as "--stepper" }
 
 PlanOptions is cli.Cli {
   interval as "--every", shift as "--shift HH:MM-HH:MM", stepper as "--stepper"
@@ -85,11 +85,11 @@ pub fn read() -> Command {
 }
 
 pub fn TableOptions.changes(self) -> List<FlowChange> {
-  claim result.size == (@to - @from) / @spacing + 1
-  claim every i, change in result { change == @from + i * @spacing }
+  claim result.size == (@to - @from) / @increment + 1
+  claim every i, change in result { change == @from + i * @increment }
 
   var changes = List<FlowChange>()
-  for change in @from..=@to by @spacing { changes.push(change) }
+  for change in @from..=@to by @increment { changes.push(change) }
 
   changes
 }

@@ -1,12 +1,12 @@
-// The model as a batch sees it, for proofs alone. Code passes a Gauge to say which flows its rows
-// stand for, and that costs nothing when it runs.
+// The model as a batch sees it, for proofs alone. Code passes a Gauge to say which flows its
+// vectors stand for, and that costs nothing when it runs.
 import ./model { Run, outflow_of }
 import ./pools { DrainRate, Pool, Watch }
-import ./rows { Row, lanes }
+import ./lane_vectors { Vector, lanes }
 
 // One check in one slice of time, with a size of change for each lane. The slice's steps count from
 // `start` on the check's own clock, and step -1 is the last of the slice before.
-pub spec data Gauge { chain: List<Pool>, sizes: Row, check: Int, start: Int }
+pub spec data Gauge { chain: List<Pool>, sizes: Vector, check: Int, start: Int }
   where 0 <= check <= chain.size and start >= 0
 
 // How far a check's clock is set back, which is the least time that a change needs to pass it.

@@ -18,12 +18,17 @@ pub const max_spacing = 28_000
 
 const max_denominator = 2 * max_size + 1
 
-pub type Spacing = i16 where 1 <= it <= max_spacing
+pub type RungSpacing = i16 where 1 <= it <= max_spacing
 
 // The rungs are spacing + part / period litres apart, before they're rounded up. A rung's spare is
 // what its rounding added, in periods of a litre.
-pub data Ladder { spacing: Spacing, part: u16, period: u16, first_rung: Spacing, first_spare: u16 }
-  where part < period and first_spare < period
+pub data Ladder {
+  spacing: RungSpacing,
+  part: u16,
+  period: u16,
+  first_rung: RungSpacing,
+  first_spare: u16,
+} where part < period and first_spare < period
 
 // The litres at which the outflow goes above a flow, as a batch works them out, a rung at a time.
 pub spec fn Ladder.rung_above(self, flow: Int) -> Int {

@@ -8,7 +8,7 @@ import ./pools {
   allows_for_travel, arrives_in_time, is_in_order, is_never_later, no_arrival, pack, unpack,
 }
 import ./reference
-import ./rows { lanes }
+import ./lane_vectors { lanes }
 
 part proofs/columns
 

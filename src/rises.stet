@@ -1,7 +1,8 @@
-// How the flow over a check rises in one slice of time, for each change in a batch.
+// How the flow over a check rises in one slice of time, for each change in a batch. A cut is routed
+// as a rise of the same size, so here every flow rises.
 import cpu/simd512
 import ./gauge { Gauge }
-import ./rows { Row, lanes, lowest }
+import ./lane_vectors { Vector, lanes, lowest }
 
 must not panic
 
@@ -13,8 +14,9 @@ pub type Steps = Int where 1 <= it <= slice_steps
 // A step before the slice, and so long before that it shortens no gap between rises.
 pub const not_yet = i16(-slice_steps)
 
-// In either form the first row stands for the time before the slice, and holds `not_yet`.
-pub data Rises { form: Form, rows: List<Row>, scratch: List<Row> }
+// The rises are a grid, with a vector for each row and a lane for each column. In either form the
+// first row stands for the time before the slice, and holds `not_yet`.
+pub data Rises { form: Form, rows: List<Vector>, scratch: List<Vector> }
 
 pub type Form =
   | steady
@@ -24,7 +26,7 @@ pub type Form =
   // end. No lane rises twice in a stride, or within `least_gap` steps.
   | times(stride: Steps, least_gap: Steps)
 
-pub spec fn is_intact(rows: [Row]) -> Bool {
+pub spec fn is_intact(rows: [Vector]) -> Bool {
   rows.size == slice_steps + 1 and every l in 0..lanes { rows[0][l] == not_yet }
 }
 
@@ -33,7 +35,7 @@ pub spec fn Rises.are_of(self, gauge: Gauge) -> Bool {
   is_intact(@rows) and is_intact(@scratch) and has_form(@rows, @form, gauge)
 }
 
-pub spec fn has_form(rows: [Row], form: Form, gauge: Gauge) -> Bool {
+pub spec fn has_form(rows: [Vector], form: Form, gauge: Gauge) -> Bool {
   match form {
     :steady => is_steady(gauge)
     :counts => rows.size == slice_steps + 1 and has_counts(rows[1..], gauge)
@@ -45,7 +47,7 @@ pub spec fn is_steady(gauge: Gauge) -> Bool {
   every l in 0..lanes { gauge.flow(l, slice_steps - 1) == gauge.flow(l, -1) }
 }
 
-pub spec fn has_counts(counts: [Row], gauge: Gauge) -> Bool {
+pub spec fn has_counts(counts: [Vector], gauge: Gauge) -> Bool {
   every step in 0..counts.size {
     every l in 0..lanes { counts[step][l] == rise_in(gauge, l, step) }
   }
@@ -61,7 +63,7 @@ pub spec fn rise_in(gauge: Gauge, lane: Int, step: Int) -> Int {
   gauge.flow(lane, step) - gauge.flow(lane, step - 1)
 }
 
-pub spec fn has_times(rows: [Row], gauge: Gauge, stride: Steps, least_gap: Steps) -> Bool {
+pub spec fn has_times(rows: [Vector], gauge: Gauge, stride: Steps, least_gap: Steps) -> Bool {
   is_intact(rows) and slice_steps % stride == 0 and every row in 0..slice_steps / stride {
     every l in 0..lanes {
       is_stride(gauge, l, row * stride, stride, rows[row][l], rows[row + 1][l])
@@ -175,7 +177,13 @@ pub simd fn Rises.times_to_counts(edit self, stride: Steps, gauge: ProofOnly<Gau
   @form = :counts
 }
 
-proof fn rises_at_its_time(rows: [Row], gauge: Gauge, stride: Steps, least_gap: Steps, step: Int) {
+proof fn rises_at_its_time(
+  rows: [Vector],
+  gauge: Gauge,
+  stride: Steps,
+  least_gap: Steps,
+  step: Int,
+) {
   require has_times(rows, gauge, stride, least_gap), 0 <= step < slice_steps
   claim every l in 0..lanes {
     rise_in(gauge, l, step) == Int(rows[step / stride + 1][l] == step)

@@ -13,7 +13,7 @@ spec fn are_reaches(reaches: [Reach], chain: [Pool], horizon: Step) -> Bool {
     and every pool in 0..reaches.size { reaches[pool].is_of(chain, pool) }
 }
 
-spec data Batch { chain: List<Pool>, sizes: List<Flow>, headgate: Row, watch: Watch }
+spec data Batch { chain: List<Pool>, sizes: List<Flow>, headgate: Vector, watch: Watch }
 
 spec fn Batch.is_valid(self) -> Bool {
   @sizes.size <= lanes and every l in 0..lanes {
@@ -47,7 +47,7 @@ spec fn Batch.is_too_late(self, pool: Int, start: Int) -> Bool {
     or (0 <= pool < @chain.size and start + delay_at(@chain, pool + 1) > @watch.horizon)
 }
 
-spec fn Batch.has_flows(self, before: Row, after: Row, check: Int, start: Int) -> Bool {
+spec fn Batch.has_flows(self, before: Vector, after: Vector, check: Int, start: Int) -> Bool {
   0 <= check <= @chain.size and start >= 0 and every l in 0..lanes {
     before[l] == @gauge(check, start).flow(l, -1)
       and after[l] == @gauge(check, start).flow(l, slice_steps - 1)
@@ -231,8 +231,8 @@ proof fn Batch.passes_pool(
   self,
   so_far: [PackedLag],
   found: [PackedLag],
-  before: Row,
-  after: Row,
+  before: Vector,
+  after: Vector,
   pool: Int,
   start: Int,
 ) {
@@ -256,8 +256,8 @@ proof fn Batch.passes_pool(
 proof fn Batch.ends_slice(
   self,
   found: [PackedLag],
-  before: Row,
-  after: Row,
+  before: Vector,
+  after: Vector,
   stop: Int,
   end: Int,
   start: Int,

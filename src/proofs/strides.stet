@@ -1,11 +1,11 @@
 // Why a batch's pool follows the model, in strides and in single steps.
 part of batch_pool
 
-spec data Lanes { room: Row, spare: [u16; lanes], excess: Row, latest: Row, gap: Row }
+spec data Lanes { room: Vector, spare: [u16; lanes], excess: Vector, latest: Vector, gap: Vector }
 spec data Lane { room: Int, spare: Int, excess: Int, latest: Int, gap: Int }
 
 // One stride, with the two rows of the inflow that bear on it.
-spec data Pass { ladder: Ladder, start: Int, stride: Int, earlier: Row, later: Row }
+spec data Pass { ladder: Ladder, start: Int, stride: Int, earlier: Vector, later: Vector }
 
 spec fn Lanes.at(self, l: Int) -> Lane {
   require 0 <= l < lanes
@@ -112,7 +112,7 @@ proof fn filling_is_right(lane: Lane, wait: Int, start: Int, stride: Int) {
   }
 }
 
-spec fn has_strides(rows: [Row], gauge: Gauge, stride: Steps, count: Int, gap: Row) -> Bool {
+spec fn has_strides(rows: [Vector], gauge: Gauge, stride: Steps, count: Int, gap: Vector) -> Bool {
   opaque
 
   count < rows.size and every row in 0..count {
@@ -124,13 +124,13 @@ spec fn has_strides(rows: [Row], gauge: Gauge, stride: Steps, count: Int, gap: R
 }
 
 proof fn one_more_stride(
-  before: [Row],
-  rows: [Row],
+  before: [Vector],
+  rows: [Vector],
   gauge: Gauge,
   stride: Steps,
   done: Int,
-  old_gap: Row,
-  gap: Row,
+  old_gap: Vector,
+  gap: Vector,
 ) {
   require 0 <= done, done + 1 < rows.size, has_strides(before, gauge, stride, done, old_gap)
   require before.size == rows.size, every row in 0..done + 1 { rows[row] == before[row] }
@@ -143,7 +143,7 @@ proof fn one_more_stride(
   claim has_strides(rows, gauge, stride, done + 1, gap)
 }
 
-proof fn all_strides(rows: [Row], gauge: Gauge, stride: Steps, gap: Row) {
+proof fn all_strides(rows: [Vector], gauge: Gauge, stride: Steps, gap: Vector) {
   require is_intact(rows), slice_steps % stride == 0
   require has_strides(rows, gauge, stride, slice_steps / stride, gap)
   require every l in 0..lanes { 1 <= gap[l] <= slice_steps }
@@ -158,7 +158,14 @@ proof fn all_strides(rows: [Row], gauge: Gauge, stride: Steps, gap: Row) {
 }
 
 // A row's entry is the lane's latest rise, and there's no other within the gap before it.
-proof fn row_is_latest(rows: [Row], gauge: Gauge, stride: Steps, gap: Steps, lane: Int, row: Int) {
+proof fn row_is_latest(
+  rows: [Vector],
+  gauge: Gauge,
+  stride: Steps,
+  gap: Steps,
+  lane: Int,
+  row: Int,
+) {
   require has_times(rows, gauge, stride, gap), 0 <= lane < lanes, 0 <= row <= slice_steps / stride
 
   spec latest = Int(rows[row][lane])
@@ -184,7 +191,7 @@ proof fn row_is_latest(rows: [Row], gauge: Gauge, stride: Steps, gap: Steps, lan
 
 // A stride is no longer than the gap, so it has at most one rise, and two rows show it.
 proof fn wait_is_right(
-  rows: [Row],
+  rows: [Vector],
   gauge: Gauge,
   inflow_stride: Steps,
   start: Int,
@@ -288,7 +295,7 @@ proof fn follows_stride(
 
 proof fn pass_is_right(
   gauge: Gauge,
-  inflow: [Row],
+  inflow: [Vector],
   inflow_stride: Steps,
   pass: Pass,
   first: Lanes,
@@ -348,12 +355,12 @@ proof fn stays_settled(pool: BatchPool, gauge: Gauge) {
   }
 }
 
-proof fn steady_as_times(rows: [Row], gauge: Gauge) {
+proof fn steady_as_times(rows: [Vector], gauge: Gauge) {
   require is_intact(rows), is_steady(gauge), every l in 0..lanes { rows[1][l] == not_yet }
   claim has_times(rows, gauge, slice_steps, slice_steps)
 }
 
-proof fn no_counts_is_steady(counts: [Row], gauge: Gauge, steps: Int) {
+proof fn no_counts_is_steady(counts: [Vector], gauge: Gauge, steps: Int) {
   require has_counts(counts, gauge), 0 <= steps <= counts.size
   require every row in counts {
     every l in 0..lanes { row[l] <= 0 }

@@ -1,48 +1,49 @@
-// A row has a number for each change in a batch, and is worked on as a vector.
+// A batch works on all of its changes at once, in vectors that have a lane for each.
 
 must not panic
 
 pub const lanes = 64
-pub type Row = [i16; lanes]
+pub type Vector = [i16; lanes]
 
 const half = lanes / 2
 
-pub inline fn highest(row: Row) -> i16 {
-  claim every l in 0..lanes { row[l] <= result }
-  claim any l in 0..lanes { row[l] == result }
+pub inline fn highest(vector: Vector) -> i16 {
+  claim every l in 0..lanes { vector[l] <= result }
+  claim any l in 0..lanes { vector[l] == result }
 
-  var most = row[0]
+  var most = vector[0]
   for l in 0..lanes {
-    invariant every k in 0..l { row[k] <= most }
+    invariant every k in 0..l { vector[k] <= most }
 
-    most = max(most, row[l])
+    most = max(most, vector[l])
   }
 
   most
 }
 
-pub inline fn lowest(row: Row) -> i16 {
-  claim every l in 0..lanes { result <= row[l] }
-  claim any l in 0..lanes { row[l] == result }
+pub inline fn lowest(vector: Vector) -> i16 {
+  claim every l in 0..lanes { result <= vector[l] }
+  claim any l in 0..lanes { vector[l] == result }
 
-  var least = row[0]
-  for l in 0..lanes { least = min(least, row[l]) }
+  var least = vector[0]
+  for l in 0..lanes { least = min(least, vector[l]) }
   least
 }
 
-// `row.any` would test the lanes one at a time. Folding the row in half saves joining two masks.
-pub inline fn any_negative(row: Row) -> Bool {
-  claim result or every l in 0..lanes { row[l] >= 0 }
+// `vector.any` would test the lanes one at a time. Folding the vector in half saves joining two
+// masks.
+pub inline fn any_negative(vector: Vector) -> Bool {
+  claim result or every l in 0..lanes { vector[l] >= 0 }
   claim if result {
-    any l in 0..lanes { row[l] < 0 }
+    any l in 0..lanes { vector[l] < 0 }
   }
 
   var found = false
   for l in 0..half {
-    invariant found or every k in 0..l { row[k] >= 0 }
-    invariant found or every k in half..half + l { row[k] >= 0 }
+    invariant found or every k in 0..l { vector[k] >= 0 }
+    invariant found or every k in half..half + l { vector[k] >= 0 }
 
-    found |= min(row[l], row[half + l]) < 0
+    found |= min(vector[l], vector[half + l]) < 0
   }
 
   found
