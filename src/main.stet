@@ -6,10 +6,10 @@ import ./bench
 import ./canal
 import ./command_line { BenchOptions, Command, PlanOptions, TableOptions }
 import ./lag_table
-import ./layout
 import ./plan_layout
 import ./planning
 import ./pools { Watch, steps_per_hour }
+import ./table_layout
 
 must only panic explicitly
 
@@ -39,7 +39,7 @@ fn print_table(file: Path?, options: TableOptions) {
       and watch.horizon == options.hours * 3600
   }
 
-  claim before layout.write(laid_out, lags, _) {
+  claim before table_layout.write(laid_out, lags, _) {
     last canal.parse returned parsed
       and laid_out == parsed
       and last lag_table.build returned built
@@ -52,7 +52,7 @@ fn print_table(file: Path?, options: TableOptions) {
   table = lag_table.build(options.stepper, waterway.chain, options.changes(), watch)
 
   // A table can be far larger as text, so it's written out a piece at a time.
-  io.with_stdout(add => layout.write(waterway, table, add)) catch e { fail lost_output(e) }
+  io.with_stdout(add => table_layout.write(waterway, table, add)) catch e { fail lost_output(e) }
 }
 
 fn print_plan(canal_file: Path?, orders_file: Path?, options: PlanOptions) {

@@ -1,8 +1,8 @@
 // Lays a plan out for people to read.
 import unicode
 import ./calendar { to_the_minute, to_the_second }
+import ./flow_text { change_text }
 import ./headgate { Move }
-import ./layout { change_text }
 import ./schedule { Delivery }
 
 pub fn render(moves: [Move], deliveries: [Delivery]) -> Text {

@@ -1,13 +1,5 @@
-// What the table's lines have to say, for the claims in layout.stet.
-part of layout
-
-spec fn heading_text(change: FlowChange) -> [u8] {
-  opaque
-
-  claim result.size <= 25
-
-  (if change > 0 { "+" } else { "" }) + signed_decimal(change) + " L/s"
-}
+// What the table's lines have to say, for the claims in table_layout.stet.
+part of table_layout
 
 spec fn entry_text(lag: PackedLag, can_arrive: Bool, horizon: Step) -> [u8] {
   if unpack(lag) is some(step) { return clock_text(step) }
@@ -26,7 +18,7 @@ spec fn headings_of(changes: [FlowChange], columns: [Column]) -> [u8] {
   if columns.size == 0 { return [] }
   last = columns.size - 1
   headings_of(changes, columns[..last])
-    + right_aligned(heading_text(changes[last]), columns[last].width)
+    + right_aligned(spelled_change(changes[last]), columns[last].width)
 }
 
 spec fn entries_at(pool: Size, columns: [Column], horizon: Step) -> [u8] {
@@ -49,7 +41,7 @@ spec fn Column.has_room(self, pool: Size, horizon: Step) -> Bool {
 spec fn Column.is_of(self, change: FlowChange, canal: Canal, lags: Table) -> Bool {
   @lags == lags.packed_column(change)
     and @can_arrive == (change.abs() >= lags.watch.threshold)
-    and heading_text(change).size + column_gap <= @width
+    and spelled_change(change).size + column_gap <= @width
     and every turnout in canal.turnouts { @has_room(turnout.pool, lags.watch.horizon) }
 }
 

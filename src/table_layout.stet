@@ -2,6 +2,7 @@
 import unicode
 import ./canal { Canal }
 import ./clock_face { clock, clock_text, clock_width, longest_clock, put_clock }
+import ./flow_text { change_text, spelled_change }
 import ./lag_table { Table }
 import ./pools { FlowChange, PackedLag, Step, no_arrival, unpack }
 
@@ -82,12 +83,6 @@ fn lay_out(canal: Canal, lags: Table) -> Layout {
   }
 
   Layout { columns, headings }
-}
-
-pub fn change_text(change: FlowChange) -> Text {
-  claim result == heading_text(change)
-
-  if change > 0 { "+{change} L/s" } else { "{change} L/s" }
 }
 
 fn widest_entry(canal: Canal, lags: [PackedLag], can_arrive: Bool, horizon: Step) -> Size {
