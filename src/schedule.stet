@@ -7,7 +7,7 @@ import ./orders { Order }
 import ./pools { FlowChange, Lag, PackedLag, Pool, Step, Threshold, Watch, unpack }
 import ./shifts { Shift }
 
-part schedule_rules, proofs/timings
+part proofs/schedule_spec, proofs/timings
 
 // The percentage of an order that its farmer needs.
 pub type Share = Int where 50 <= it <= 100

@@ -6,7 +6,7 @@ import ./flow_text { change_text, spelled_change }
 import ./lag_table { Table }
 import ./pools { FlowChange, PackedLag, Step, no_arrival, unpack }
 
-part table_text
+part proofs/table_layout_spec
 
 const column_gap = 2
 const lags_per_cache_line = 16
