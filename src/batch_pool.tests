@@ -1,4 +1,5 @@
-import ./pools { Pool, Rise, one }
+import ./flow_history { FlowPoint }
+import ./pools { Pool, one }
 import ./reference
 
 // Only proofs read a gauge, and these tests' inflows are made up, so any will do.
@@ -18,7 +19,7 @@ fn empty_pool(drain_rate: Int) -> BatchPool {
 fn expect_reference_outflow(drain_rate: Int, rise_at: fn(Int) -> Int) {
   lane = lanes - 1
   var pool = empty_pool(drain_rate), rises = Rises.new()
-  var inflows = List<Rise>(), inflow = 0, outflows = List<Rise>(), outflow = 0
+  var inflows = List<FlowPoint>(), inflow = 0, outflows = List<FlowPoint>(), outflow = 0
   for start in [0, slice_steps] {
     var most = 0
     for step in 0..slice_steps {
@@ -27,7 +28,7 @@ fn expect_reference_outflow(drain_rate: Int, rise_at: fn(Int) -> Int) {
       rises.rows[step + 1][lane] = i16(count)
       most = max(most, count)
       inflow += count
-      if count > 0 { inflows.push(Rise { step: start + step, flow: inflow }) }
+      if count > 0 { inflows.push(FlowPoint { step: start + step, flow: inflow }) }
     }
 
     rises.form = if most == 0 { :steady } else { :counts }
@@ -37,7 +38,7 @@ fn expect_reference_outflow(drain_rate: Int, rise_at: fn(Int) -> Int) {
       step = start + rises.step_of(lane, rise, any_gauge()) + 1
       if outflows.last()?.step == step { _ = outflows.pop() }
       outflow += 1
-      outflows.push(Rise { step, flow: outflow })
+      outflows.push(FlowPoint { step, flow: outflow })
     }
   }
 

@@ -3,8 +3,9 @@
 // A pool's step is quiet if neither its inflow nor its outflow changes. Its level then gains the
 // same amount each time, so one multiplication stands for a run of them. The work depends on how
 // often the flows change, and not on how long that takes.
-import ./pools { Flow, FlowChange, Lag, Level, Pool, Rise, Step, Watch }
-import ./pools { arrival, headgate_flows, is_rising, max_flow, one, outflow_at, starting_level }
+import ./flow_history { FlowPoint, arrival, headgate_flows, is_rising }
+import ./pools { Flow, FlowChange, Lag, Level, Pool, Step, Watch }
+import ./pools { max_flow, one, outflow_at, starting_level }
 import ./reference
 
 must not panic
@@ -21,11 +22,11 @@ pub fn lags(chain: [Pool], change: FlowChange, watch: Watch) -> List<Lag> {
   found
 }
 
-fn route(pool: Pool, inflows: [Rise], horizon: Step) -> List<Rise> {
+fn route(pool: Pool, inflows: [FlowPoint], horizon: Step) -> List<FlowPoint> {
   proved require is_rising(inflows)
   claim same as reference.route
 
-  var outflows = List<Rise>(), step: Step = 0
+  var outflows = List<FlowPoint>(), step: Step = 0
   var inflow: Flow = 0, level: Level = starting_level
   for next in 0..inflows.size + 1 {
     invariant step == if next == 0 { 0 } else { entry_step(pool, inflows, next - 1, horizon) }
@@ -73,7 +74,7 @@ fn route(pool: Pool, inflows: [Rise], horizon: Step) -> List<Rise> {
       proof quiet_steps_add_up(pool, inflows, horizon, step, steps, inflow, level, gain)
       level += gain * steps
       step += steps
-      outflows.push(Rise { step, flow: outflow_at(level) })
+      outflows.push(FlowPoint { step, flow: outflow_at(level) })
     }
 
     if next < inflows.size { inflow = inflows[next].flow }
@@ -82,8 +83,8 @@ fn route(pool: Pool, inflows: [Rise], horizon: Step) -> List<Rise> {
   outflows
 }
 
-// When a rise in the inflow has crossed the pool, or the horizon if that's sooner or there's none.
-inline fn entry_step(pool: Pool, inflows: [Rise], index: Size, horizon: Step) -> Step {
+// When a point of the inflow has crossed the pool, or the horizon if that's sooner or there's none.
+inline fn entry_step(pool: Pool, inflows: [FlowPoint], index: Size, horizon: Step) -> Step {
   if index < inflows.size { min(inflows[index].step + pool.travel_steps, horizon) } else { horizon }
 }
 
@@ -104,7 +105,7 @@ proof fn fewer_steps_gain_less(gain: Int, fewer: Int, more: Int) {
 // then each of them gains as much as the first.
 proof fn quiet_steps_add_up(
   pool: Pool,
-  inflows: [Rise],
+  inflows: [FlowPoint],
   horizon: Step,
   from: Step,
   count: Int,

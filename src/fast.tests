@@ -1,7 +1,7 @@
 import ./pools { Threshold, max_hours, steps_per_hour }
 import ./samples { QuickCanal, SmallChange, SmallThreshold }
 
-test "every rise out of every pool is the reference's" (
+test "every flow out of every pool is the reference's" (
   canal: QuickCanal,
   change: SmallChange,
   horizon: u8,
@@ -26,7 +26,11 @@ test "the lags are the reference's, for changes of any size" (
 
 test "a level that lands just on a whole flow raises the outflow, wherever the horizon is" {
   pool = Pool { travel_steps: 2, drain_rate: one / 8 }
-  inflows = [Rise { step: 0, flow: 1 }, Rise { step: 4, flow: 2 }, Rise { step: 5, flow: 3 }]
+  inflows = [
+    FlowPoint { step: 0, flow: 1 },
+    FlowPoint { step: 4, flow: 2 },
+    FlowPoint { step: 5, flow: 3 },
+  ]
   horizon = each(0..30)
   expect route(pool, inflows, horizon) == reference.route(pool, inflows, horizon)
 }

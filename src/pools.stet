@@ -65,16 +65,6 @@ inline fn nearest_quotient(dividend: Int, divisor: Int) -> Int {
 
 pub fn outflow_at(level: Level) -> Flow { level >> fraction_bits }
 
-// A flow's history is a list of these: it's zero at first, and from each step on it's that flow.
-pub data Rise { step: Step, flow: Flow }
-
-// After one move of the headgate, each rise comes later than the one before, and is no lower.
-pub spec fn is_rising(flows: [Rise]) -> Bool {
-  every i in 1..flows.size {
-    flows[i - 1].step < flows[i].step and flows[i - 1].flow <= flows[i].flow
-  }
-}
-
 // What the headgate does, in L/s. It's negative when the gate closes.
 pub type FlowChange = Int where -max_flow <= it <= max_flow
 
@@ -135,26 +125,4 @@ pub spec fn is_never_later(lags: [Lag], other: [Lag]) -> Bool {
   lags.size == other.size and every i in 0..lags.size {
     if other[i] is some(later) { lags[i] is some(sooner) and sooner <= later }
   }
-}
-
-// The model is linear, so a fall in flow is the mirror image of a rise, and has the same lags.
-pub fn headgate_flows(change: FlowChange) -> List<Rise> { [Rise { step: 0, flow: change.abs() }] }
-
-pub fn arrival(flows: [Rise], threshold: Threshold) -> Lag {
-  claim (result is none) == flows.all(rise => rise.flow < threshold)
-  claim if result is some(step) {
-    any rise in flows { rise.step == step and rise.flow >= threshold }
-  }
-
-  claim if is_rising(flows) and result is some(step) {
-    every rise in flows {
-      if rise.step < step { rise.flow < threshold }
-    }
-  }
-
-  for rise in flows {
-    if rise.flow >= threshold { return rise.step }
-  }
-
-  none
 }

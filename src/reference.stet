@@ -1,9 +1,9 @@
 // The reference stepper, which advances one step at a time. It's the plain way to the model's lags.
+import ./flow_history { FlowPoint, arrival, headgate_flows, is_rising }
 import ./model { Run, outflow_of }
-import ./pools { Flow, FlowChange, Lag, Level, Pool, Rise, Step, Watch }
+import ./pools { Flow, FlowChange, Lag, Level, Pool, Step, Watch }
 import ./pools {
-  allows_for_travel, arrival, arrives_in_time, headgate_flows, is_in_order, is_never_later,
-  is_rising, outflow_at, starting_level,
+  allows_for_travel, arrives_in_time, is_in_order, is_never_later, outflow_at, starting_level,
 }
 
 part proofs/reference
@@ -29,12 +29,12 @@ pub fn lags(chain: [Pool], change: FlowChange, watch: Watch) -> List<Lag> {
     // These are the model's flows into this pool.
     invariant is_history(flows, run, at, watch.horizon)
     invariant every above in 0..at { found[above] == run.lag(above, watch) }
-    invariant every rise in flows { rise.flow <= change.abs() }
+    invariant every point in flows { point.flow <= change.abs() }
 
     // Any flow that's enough to arrive here has already arrived at every check above.
-    invariant every rise in flows {
+    invariant every point in flows {
       every lag in found {
-        if rise.flow >= watch.threshold { lag is some(step) and step <= rise.step }
+        if point.flow >= watch.threshold { lag is some(step) and step <= point.step }
       }
     }
 
@@ -63,12 +63,12 @@ pub proof fn bigger_change_is_never_later(
 }
 
 // Given the flow into a pool, returns the flow over its check, as far as the horizon.
-pub fn route(pool: Pool, inflows: [Rise], horizon: Step) -> List<Rise> {
+pub fn route(pool: Pool, inflows: [FlowPoint], horizon: Step) -> List<FlowPoint> {
   proved require is_rising(inflows)
   claim is_rising(result)
-  claim every rise in result { has_cause(rise, inflows, pool) }
+  claim every point in result { has_cause(point, inflows, pool) }
 
-  var outflows = List<Rise>(), next: Size = 0
+  var outflows = List<FlowPoint>(), next: Size = 0
   var inflow: Flow = 0, level: Level = starting_level
   for step in 0..horizon {
     invariant next <= inflows.size and inflow == if next == 0 { 0 } else { inflows[next - 1].flow }
@@ -83,7 +83,7 @@ pub fn route(pool: Pool, inflows: [Rise], horizon: Step) -> List<Rise> {
     outflow = outflow_at(level)
     level += (inflow - outflow) * pool.drain_rate
     if outflow_at(level) != outflow {
-      outflows.push(Rise { step: step + 1, flow: outflow_at(level) })
+      outflows.push(FlowPoint { step: step + 1, flow: outflow_at(level) })
     }
   }
 
@@ -91,13 +91,13 @@ pub fn route(pool: Pool, inflows: [Rise], horizon: Step) -> List<Rise> {
 }
 
 // At least as much had been flowing in, for long enough to cross the pool.
-spec fn has_cause(outflow: Rise, inflows: [Rise], pool: Pool) -> Bool {
+spec fn has_cause(outflow: FlowPoint, inflows: [FlowPoint], pool: Pool) -> Bool {
   any inflow in inflows {
     inflow.flow >= outflow.flow and inflow.step + pool.travel_steps < outflow.step
   }
 }
 
-spec fn has_risen_to(flows: [Rise], step: Int, level: Level) -> Bool {
+spec fn has_risen_to(flows: [FlowPoint], step: Int, level: Level) -> Bool {
   is_rising(flows)
     and if flows.size > 0 {
       flows[flows.size - 1].step <= step and flows[flows.size - 1].flow <= outflow_at(level)

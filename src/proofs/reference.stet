@@ -1,14 +1,14 @@
 // Why the reference stepper gives the model's lags.
 part of reference
 
-spec fn flow_before(flows: [Rise], index: Int) -> Int {
+spec fn flow_before(flows: [FlowPoint], index: Int) -> Int {
   require 0 <= index <= flows.size
 
   if index == 0 { 0 } else { flows[index - 1].flow }
 }
 
-// These are all of the rises over a check, as far as a step.
-spec fn is_history(flows: [Rise], run: Run, check: Int, until: Int) -> Bool {
+// These are all of the points of a check's flow, as far as a step.
+spec fn is_history(flows: [FlowPoint], run: Run, check: Int, until: Int) -> Bool {
   require 0 <= check <= run.chain.size
 
   run.flow(check, until) == flow_before(flows, flows.size) and every i in 0..flows.size {
@@ -18,8 +18,8 @@ spec fn is_history(flows: [Rise], run: Run, check: Int, until: Int) -> Bool {
   }
 }
 
-// The flow is steady from one rise to the next.
-proof fn flow_between(flows: [Rise], run: Run, check: Int, until: Int, next: Int, step: Int) {
+// The flow is steady from one point to the next.
+proof fn flow_between(flows: [FlowPoint], run: Run, check: Int, until: Int, next: Int, step: Int) {
   require 0 <= check <= run.chain.size, is_history(flows, run, check, until)
   require 0 <= next <= flows.size, step <= until
   require next == 0 or flows[next - 1].step <= step
@@ -30,8 +30,8 @@ proof fn flow_between(flows: [Rise], run: Run, check: Int, until: Int, next: Int
   run.never_falls(check, step, if next < flows.size { flows[next].step - 1 } else { until })
 }
 
-// The reference takes up each rise in the step in which it has crossed the pool.
-proof fn inflow_is_latest(pool: Pool, inflows: [Rise], horizon: Step, step: Step) {
+// The reference takes up each point in the step in which it has crossed the pool.
+proof fn inflow_is_latest(pool: Pool, inflows: [FlowPoint], horizon: Step, step: Step) {
   require step <= horizon, is_rising(inflows)
 
   spec next = route.given(pool, inflows, horizon).after(step).next
@@ -45,7 +45,7 @@ proof fn inflow_is_latest(pool: Pool, inflows: [Rise], horizon: Step, step: Step
   if step > 0 { inflow_is_latest(pool, inflows, horizon, step - 1) }
 }
 
-proof fn level_follows_model(run: Run, at: Int, inflows: [Rise], horizon: Step, step: Step) {
+proof fn level_follows_model(run: Run, at: Int, inflows: [FlowPoint], horizon: Step, step: Step) {
   require 0 <= at < run.chain.size, step <= horizon
   require is_rising(inflows), is_history(inflows, run, at, horizon)
 
@@ -64,7 +64,7 @@ proof fn level_follows_model(run: Run, at: Int, inflows: [Rise], horizon: Step, 
   }
 }
 
-proof fn route_follows_model(run: Run, at: Int, inflows: [Rise], horizon: Step, step: Step) {
+proof fn route_follows_model(run: Run, at: Int, inflows: [FlowPoint], horizon: Step, step: Step) {
   require 0 <= at < run.chain.size, step <= horizon
   require is_rising(inflows), is_history(inflows, run, at, horizon)
 
@@ -80,7 +80,7 @@ proof fn route_follows_model(run: Run, at: Int, inflows: [Rise], horizon: Step, 
   }
 }
 
-proof fn arrival_is_lag(run: Run, at: Int, flows: [Rise], watch: Watch) {
+proof fn arrival_is_lag(run: Run, at: Int, flows: [FlowPoint], watch: Watch) {
   require 0 <= at < run.chain.size
   require is_rising(flows), is_history(flows, run, at + 1, watch.horizon)
   claim arrival(flows, watch.threshold) == run.lag(at, watch)
