@@ -8,10 +8,11 @@ import cpu/simd512
 import ./batch_pool { BatchPool }
 import ./gauge { Gauge, delay_at }
 import ./ladder { Ladder, max_size, max_spacing }
-import ./model { cell_at, column_of, has_lags, lag_in, place_of, pool_of }
-import ./pools { Flow, PackedLag, Pool, Step, Watch, no_arrival, one, pack, unpack }
-import ./rises { Rises, is_intact, is_steady, slice_steps }
+import ./lag { PackedLag, Watch, no_arrival, pack, unpack }
 import ./lane_vectors { Vector, lanes, lowest }
+import ./model { cell_at, column_of, has_lags, lag_in, place_of, pool_of }
+import ./pools { Flow, Pool, Step, one }
+import ./rises { Rises, is_intact, is_steady, slice_steps }
 
 part proofs/slices
 

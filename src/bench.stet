@@ -2,7 +2,8 @@
 import random
 import extra/timing
 import ./fast
-import ./pools { FlowChange, Pool, Watch, max_flow, max_hours, one, steps_per_hour }
+import ./lag { Watch }
+import ./pools { FlowChange, Pool, max_flow, max_hours, one, steps_per_hour }
 import ./reference
 
 // A canal of this many takes most of the longest horizon to cross.

@@ -2,8 +2,9 @@
 // cases and fields are the text of --help.
 import cli
 import ./bench
+import ./lag { Threshold }
 import ./lag_table { Stepper }
-import ./pools { Flow, FlowChange, Threshold, WaveSpeed, max_flow, max_hours }
+import ./pools { Flow, FlowChange, WaveSpeed, max_flow, max_hours }
 import ./schedule
 import ./shifts { Shift }
 

@@ -4,8 +4,8 @@
 // same amount each time, so one multiplication stands for a run of them. The work depends on how
 // often the flows change, and not on how long that takes.
 import ./flow_history { FlowPoint, arrival, headgate_flows, is_rising }
-import ./pools { Flow, FlowChange, Lag, Level, Pool, Step, Watch }
-import ./pools { max_flow, one, outflow_at, starting_level }
+import ./lag { Lag, Watch }
+import ./pools { Flow, FlowChange, Level, Pool, Step, max_flow, one, outflow_at, starting_level }
 import ./reference
 
 must not panic

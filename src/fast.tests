@@ -1,4 +1,5 @@
-import ./pools { Threshold, max_hours, steps_per_hour }
+import ./lag { Threshold }
+import ./pools { max_hours, steps_per_hour }
 import ./samples { QuickCanal, SmallChange, SmallThreshold }
 
 test "every flow out of every pool is the reference's" (

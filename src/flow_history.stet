@@ -1,5 +1,6 @@
 // How the flow over one check has changed since the headgate moved.
-import ./pools { Flow, FlowChange, Lag, Step, Threshold }
+import ./lag { Lag, Threshold }
+import ./pools { Flow, FlowChange, Step }
 
 must not panic
 

@@ -1,8 +1,9 @@
 // The model as a batch sees it, for proofs alone. Code passes a Gauge to say which flows its
 // vectors stand for, and that costs nothing when it runs.
-import ./model { Run, outflow_of }
-import ./pools { DrainRate, Pool, Watch }
+import ./lag { Watch }
 import ./lane_vectors { Vector, lanes }
+import ./model { Run, outflow_of }
+import ./pools { DrainRate, Pool }
 
 // One check in one slice of time, with a size of change for each lane. The slice's steps count from
 // `start` on the check's own clock, and step -1 is the last of the slice before.

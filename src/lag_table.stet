@@ -2,13 +2,14 @@
 import parallel
 import ./batch
 import ./fast
-import ./model { Run, cell_at, column_of, has_lags, lag_in, place_of, pool_of }
-import ./pools { Flow, FlowChange, Lag, PackedLag, Pool, Watch }
-import ./pools {
+import ./lag { Lag, PackedLag, Watch }
+import ./lag {
   allows_for_travel, arrives_in_time, is_in_order, is_never_later, no_arrival, pack, unpack,
 }
-import ./reference
 import ./lane_vectors { lanes }
+import ./model { Run, cell_at, column_of, has_lags, lag_in, place_of, pool_of }
+import ./pools { Flow, FlowChange, Pool }
+import ./reference
 
 part proofs/columns
 

@@ -5,10 +5,11 @@ import system
 import ./bench
 import ./canal
 import ./command_line { BenchOptions, Command, PlanOptions, TableOptions }
+import ./lag { Watch }
 import ./lag_table
 import ./plan_layout
 import ./planning
-import ./pools { Watch, steps_per_hour }
+import ./pools { steps_per_hour }
 import ./table_layout
 
 must only panic explicitly

@@ -1,7 +1,8 @@
 // README.md's model as equations, for proofs alone. Every stepper is proved to give these lags, so
 // a rule that's proved here holds of them all.
-import ./pools { DrainRate, Flow, Lag, PackedLag, Pool, Threshold, Watch }
-import ./pools { arrives_in_time, is_never_later, longest_passage, one, unpack }
+import ./lag { Lag, PackedLag, Threshold, Watch }
+import ./lag { arrives_in_time, is_never_later, longest_passage, unpack }
+import ./pools { DrainRate, Flow, Pool, one }
 
 part proofs/arrivals
 

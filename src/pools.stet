@@ -1,4 +1,4 @@
-// A pool, and the fixed-point arithmetic of its flows.
+// The limits on flows and times, a pool, and the fixed-point arithmetic of its flows.
 //
 // A change takes a fixed time to cross a pool. It's then stored behind the check, whose outflow
 // grows with the depth:
@@ -67,62 +67,3 @@ pub fn outflow_at(level: Level) -> Flow { level >> fraction_bits }
 
 // What the headgate does, in L/s. It's negative when the gate closes.
 pub type FlowChange = Int where -max_flow <= it <= max_flow
-
-// The smallest change in flow that counts as an arrival, in L/s.
-pub type Threshold = Int where 1 <= it <= max_flow
-
-// What to watch for at each check, and for how long.
-pub data Watch { threshold: Threshold, horizon: Step }
-
-// The step at which a change arrives, or none if it hasn't by the horizon.
-pub type Lag = Step?
-
-// A lag in a quarter of the room, for a table that has many.
-pub type PackedLag = i32 where -1 <= it <= max_hours * steps_per_hour
-pub const no_arrival: PackedLag = -1
-
-pub fn pack(lag: Lag) -> PackedLag {
-  claim unpack(result) == lag
-
-  if lag is some(step) { i32(step) } else { no_arrival }
-}
-
-pub fn unpack(lag: PackedLag) -> Lag {
-  if lag == no_arrival { none } else { Int(lag) }
-}
-
-// A change that has reached a check got to every check above it first.
-pub spec fn is_in_order(lags: [Lag]) -> Bool {
-  every below in 0..lags.size {
-    every above in 0..below {
-      if lags[below] is some(later) { lags[above] is some(sooner) and sooner < later }
-    }
-  }
-}
-
-// No change arrives before a wave could have crossed every pool on its way.
-pub spec fn allows_for_travel(lags: [Lag], chain: [Pool]) -> Bool {
-  lags.size <= chain.size and every i in 0..lags.size {
-    if lags[i] is some(step) { step > chain[..i + 1].sum(pool => pool.travel_steps) }
-  }
-}
-
-// Every pool passes a change on within its crossing time and a few of its time constants, one for
-// each bit of the threshold. So a lag is only missing if the horizon is sooner than that.
-pub spec fn arrives_in_time(lags: [Lag], chain: [Pool], watch: Watch) -> Bool {
-  lags.size == chain.size and every i in 0..lags.size {
-    latest = longest_passage(chain[..i + 1], watch.threshold)
-    if lags[i] is some(step) { step <= latest } else { watch.horizon < latest }
-  }
-}
-
-pub spec fn longest_passage(chain: [Pool], threshold: Threshold) -> Int {
-  chain.sum(pool => pool.travel_steps + threshold.bit_width() * one.ceil_div(pool.drain_rate))
-}
-
-// Wherever the other change has arrived, this one has too, and no later.
-pub spec fn is_never_later(lags: [Lag], other: [Lag]) -> Bool {
-  lags.size == other.size and every i in 0..lags.size {
-    if other[i] is some(later) { lags[i] is some(sooner) and sooner <= later }
-  }
-}

@@ -1,10 +1,8 @@
 // The reference stepper, which advances one step at a time. It's the plain way to the model's lags.
 import ./flow_history { FlowPoint, arrival, headgate_flows, is_rising }
+import ./lag { Lag, Watch, allows_for_travel, arrives_in_time, is_in_order, is_never_later }
 import ./model { Run, outflow_of }
-import ./pools { Flow, FlowChange, Lag, Level, Pool, Step, Watch }
-import ./pools {
-  allows_for_travel, arrives_in_time, is_in_order, is_never_later, outflow_at, starting_level,
-}
+import ./pools { Flow, FlowChange, Level, Pool, Step, outflow_at, starting_level }
 
 part proofs/reference
 

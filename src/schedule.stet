@@ -1,10 +1,11 @@
 // Works back from when each order is wanted to when the headgate has to move for it.
 import parallel
 import ./calendar { Before2100, Time, minutes_per_day, seconds_per_minute }
+import ./lag { Lag, PackedLag, Threshold, Watch, unpack }
 import ./lag_table { Stepper }
 import ./model { Run }
 import ./orders { Order }
-import ./pools { FlowChange, Lag, PackedLag, Pool, Step, Threshold, Watch, unpack }
+import ./pools { FlowChange, Pool, Step }
 import ./shifts { Shift }
 
 part proofs/schedule_spec, proofs/timings

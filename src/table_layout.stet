@@ -3,8 +3,9 @@ import unicode
 import ./canal { Canal }
 import ./clock_face { clock, clock_text, clock_width, longest_clock, put_clock }
 import ./flow_text { change_text, spelled_change }
+import ./lag { PackedLag, no_arrival, unpack }
 import ./lag_table { Table }
-import ./pools { FlowChange, PackedLag, Step, no_arrival, unpack }
+import ./pools { FlowChange, Step }
 
 part proofs/table_layout_spec
 

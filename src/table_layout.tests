@@ -1,5 +1,6 @@
+import ./lag { Watch }
 import ./lag_table
-import ./pools { Pool, Step, Travel, Watch, max_hours, one }
+import ./pools { Pool, Step, Travel, max_hours, one }
 
 fn render(canal: Canal, lags: Table) -> Text {
   var bytes = List<u8>()
