@@ -10,7 +10,7 @@ import ./gauge { Gauge, delay_at }
 import ./ladder { Ladder, max_size, max_spacing }
 import ./lag { PackedLag, Watch, no_arrival, pack, unpack }
 import ./lane_vectors { Vector, lanes, lowest }
-import ./model { cell_at, column_of, has_lags, lag_in, place_of, pool_of }
+import ./model { column_of, has_lags, lag_in, place_of, pool_of }
 import ./pools { Flow, Pool, Step, one }
 import ./rises { Rises, is_intact, is_steady, slice_steps }
 

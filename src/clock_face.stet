@@ -1,5 +1,5 @@
 // Writes a lag in hours, minutes and seconds.
-import ./pools { Step, max_hours, steps_per_hour }
+import ./pools { Step, steps_per_hour }
 
 must not panic
 

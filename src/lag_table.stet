@@ -7,7 +7,7 @@ import ./lag {
   allows_for_travel, arrives_in_time, is_in_order, is_never_later, no_arrival, pack, unpack,
 }
 import ./lane_vectors { lanes }
-import ./model { Run, cell_at, column_of, has_lags, lag_in, place_of, pool_of }
+import ./model { Run, has_lags, lag_in }
 import ./pools { Flow, FlowChange, Pool }
 import ./reference
 

@@ -90,14 +90,6 @@ pub spec fn pool_of(cell: Int, pool_count: Int) -> Int {
   if pool_count > 0 { cell.floor_mod(pool_count) } else { 0 }
 }
 
-pub proof fn cell_at(column: Int, pool: Int, columns: Int, pool_count: Int) {
-  require 0 <= column < columns, 0 <= pool < pool_count
-
-  spec cell = column * pool_count + pool
-  claim 0 <= cell < columns * pool_count
-  claim column_of(cell, pool_count) == column, pool_of(cell, pool_count) == pool
-}
-
 pub proof fn place_of(cell: Int, columns: Int, pool_count: Int) {
   require pool_count >= 0, 0 <= cell < columns * pool_count
   claim pool_count > 0, 0 <= column_of(cell, pool_count) < columns

@@ -1,7 +1,7 @@
 // The reference stepper, which advances one step at a time. It's the plain way to the model's lags.
 import ./flow_history { FlowPoint, arrival, headgate_flows, is_rising }
-import ./lag { Lag, Watch, allows_for_travel, arrives_in_time, is_in_order, is_never_later }
-import ./model { Run, outflow_of }
+import ./lag { Lag, Watch, allows_for_travel, arrives_in_time, is_in_order }
+import ./model { Run }
 import ./pools { Flow, FlowChange, Level, Pool, Step, outflow_at, starting_level }
 
 part proofs/reference
@@ -46,18 +46,6 @@ pub fn lags(chain: [Pool], change: FlowChange, watch: Watch) -> List<Lag> {
   proof if run.size >= watch.threshold { run.always_arrives(watch) }
 
   found
-}
-
-pub proof fn bigger_change_is_never_later(
-  chain: [Pool],
-  bigger: FlowChange,
-  smaller: FlowChange,
-  watch: Watch,
-) {
-  require bigger.abs() >= smaller.abs()
-  claim is_never_later(lags(chain, bigger, watch), lags(chain, smaller, watch))
-
-  model.bigger_is_never_later(chain, bigger.abs(), smaller.abs(), watch)
 }
 
 // Given the flow into a pool, returns the flow over its check, as far as the horizon.

@@ -16,7 +16,8 @@ proof fn no_multiple_is_near(move: Int, interval: Interval) {
   }
 }
 
-// With no shift, every multiple of the interval is allowed.
+// With no shift, every multiple of the interval is allowed. Nothing calls this, but keep it: it's
+// the proof of that sentence in README.md, and no other claim says it.
 pub proof fn all_day_allows_any(move: Int, interval: Interval) {
   claim is_allowed(move, interval, shifts.all_day) == is_on_interval(move, interval)
 }
