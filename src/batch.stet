@@ -121,24 +121,16 @@ simd fn route(
   var start: Size = 0
   loop {
     invariant start <= watch.horizon + slice_steps, is_intact(rises.rows), is_intact(rises.scratch)
-    invariant end <= reaches.size, batch.is_too_late(end, start)
+
+    // Every arrival before this slice has been found.
     invariant batch.is_found_by(found, start)
-    invariant moving.size >= 1, first + moving.size <= reaches.size
-    invariant batch.is_moving(moving.items(), first, end, start)
     decreases watch.horizon + slice_steps - start
 
     spec last_end = end
-    while end > 0 and start + reaches[end - 1].delay > watch.horizon {
-      invariant end <= last_end, batch.is_too_late(end, start)
-
-      end -= 1
-    }
+    while end > 0 and start + reaches[end - 1].delay > watch.horizon { end -= 1 }
 
     proof batch.narrows(moving.items(), first, last_end, end, start)
-    if first >= end {
-      proof batch.is_finished(found, end, start)
-      return
-    }
+    if first >= end { return }
 
     // The flow over the latest check, at each end of the slice.
     var before = copy headgate, after = copy headgate

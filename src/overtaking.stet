@@ -43,6 +43,8 @@ fn earliest_rises(deliveries: [Delivery]) -> List<Time?> {
   for at, delivery in reverse deliveries {
     // The entries are filled in from the end, each from the one after it.
     invariant every i in 0..at { earliest[i] is none }
+
+    // Those that have been filled in are right.
     invariant every i in at..deliveries.size { is_earliest_rise(earliest[i], i, deliveries) }
 
     pool = delivery.order.turnout.pool

@@ -26,8 +26,10 @@ pub fn lags(chain: [Pool], change: FlowChange, watch: Watch) -> List<Lag> {
   for at, pool in chain {
     // These are the model's flows into this pool.
     invariant is_history(flows, run, at, watch.horizon)
-    invariant every above in 0..at { found[above] == run.lag(above, watch) }
     invariant every point in flows { point.flow <= change.abs() }
+
+    // The lags that have been found are the model's.
+    invariant every above in 0..at { found[above] == run.lag(above, watch) }
 
     // Any flow that's enough to arrive here has already arrived at every check above.
     invariant every point in flows {

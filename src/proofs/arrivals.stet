@@ -25,7 +25,6 @@ proof fn bigger_flows_more(big: Run, small: Run, check: Int, step: Int) {
   claim if check > 0 { big.litres(check - 1, step) >= small.litres(check - 1, step) }
   decreases (max(step, 0), check)
 
-  unfold big.flow(check, step)
   if check > 0 {
     at = check - 1
     pool = big.chain[at]

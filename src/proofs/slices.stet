@@ -276,7 +276,6 @@ proof fn Batch.ends_slice(
     if stop == end {
       @is_final(cell, found[cell], end, start)
     } else {
-      @gauge(stop, start).carries_over(slice_steps, lane)
       @lessens(stop, pool_of(cell, @chain.size) + 1, start + slice_steps, lane, -1)
     }
   }
